@@ -1,0 +1,50 @@
+// An arrow from where the stroke starts to where it ends, or ○ if it comes back to its start.
+fn arrow(shape: Shape) -> Str {
+  (start, end) = (shape.path[0], shape.path[shape.path.size - 1])
+  if start.distance_to(end) < 0.001 { return "○" }
+  match ((end.x - start.x).sign().to_int(), (end.y - start.y).sign().to_int()) {
+    (some(1), some(0)) => "→"
+    (some(0), some(1)) => "↓"
+    (some(1), some(1)) => "↘"
+    (some(-1), some(1)) => "↙"
+    else => "backward"
+  }
+}
+
+fn arrows(letter: Letter) -> Text {
+  "{letter.symbol()}" + of_letter(letter, false).map(shape => arrow(shape)).join("")
+}
+
+test "each consonant's strokes go in the order that schools teach" {
+  expect Consonant.all.map(consonant => arrows(:consonant(consonant))).join(" ")
+    == "ㄱ↘ ㄴ↘ ㄷ→↘ ㄹ↘→↘ ㅁ↓↘→ ㅂ↓↓→→ ㅅ↙↘ ㅇ○ ㅈ↙↘ ㅊ→↙↘ ㅋ↘→ ㅌ→→↘ ㅍ→↓↓→ ㅎ→→○"
+}
+
+test "each vowel's strokes go in the order that schools teach" {
+  expect FlatVowel.all.map(vowel => arrows(:flat(vowel))).join(" ") == "ㅗ↓→ ㅛ↓↓→ ㅜ→↓ ㅠ→↓↓ ㅡ→"
+  expect UprightVowel.all.map(vowel => arrows(:upright(vowel))).join(" ")
+    == "ㅏ↓→ ㅐ↓→↓ ㅑ↓→→ ㅒ↓→→↓ ㅓ→↓ ㅔ→↓↓ ㅕ→→↓ ㅖ→→↓↓ ㅣ↓"
+}
+
+test "a letter's bars go from the top down, and its posts from left to right" {
+  letters = Consonant.all.map(consonant => Letter.consonant(consonant))
+    + FlatVowel.all.map(vowel => Letter.flat(vowel))
+    + UprightVowel.all.map(vowel => Letter.upright(vowel))
+  for letter in letters {
+    strokes = of_letter(letter, false)
+    bars = strokes.filter(shape => arrow(shape) == "→").map(shape => shape.path[0].y)
+    posts = strokes.filter(shape => arrow(shape) == "↓").map(shape => shape.path[0].x)
+    for index in 1..bars.size { expect bars[index - 1] < bars[index] }
+    for index in 1..posts.size { expect posts[index - 1] < posts[index] }
+  }
+}
+
+test "a ring goes counterclockwise from its top" {
+  path = of_letter(:consonant(:ieung), false)[0].path
+  expect path[0].y == 0.0 and path[1].x < path[0].x
+}
+
+test "beside a vowel, ㄱ and ㅋ curve and keep their number of strokes" {
+  expect of_letter(:consonant(:giyeok), true).map(shape => shape.is_sweep) == [true]
+  expect of_letter(:consonant(:kieuk), true).map(shape => shape.is_sweep) == [true, false]
+}
