@@ -52,12 +52,12 @@ fn of_upright_vowel(vowel: UprightVowel) -> List<Shape> {
   match vowel {
     :a => [stem(42), bar(48, 42, 100)]
     :ae => [stem(28), bar(48, 28, 88), stem(88)]
-    :ya => [stem(42), bar(32, 42, 100), bar(64, 42, 100)]
-    :yae => [stem(28), bar(32, 28, 88), bar(64, 28, 88), stem(88)]
+    :ya => [stem(42), bar(28, 42, 100), bar(68, 42, 100)]
+    :yae => [stem(28), bar(28, 28, 88), bar(68, 28, 88), stem(88)]
     :eo => [bar(46, 8, 72), stem(72)]
     :e => [bar(46, 0, 44), stem(44), stem(96)]
-    :yeo => [bar(30, 8, 72), bar(62, 8, 72), stem(72)]
-    :ye => [bar(30, 0, 44), bar(62, 0, 44), stem(44), stem(96)]
+    :yeo => [bar(26, 8, 72), bar(66, 8, 72), stem(72)]
+    :ye => [bar(26, 0, 44), bar(66, 0, 44), stem(44), stem(96)]
     :i => [stem(58)]
   }
 }

@@ -1,0 +1,49 @@
+import ./hangul
+
+const square = Rect { left: 0.0, top: 0.0, right: 100.0, bottom: 100.0 }
+
+fn syllable_of(char: Char) -> Syllable { hangul.split(char) else panic("not a syllable") }
+
+// The letter that each stroke belongs to.
+fn sequence(char: Char) -> Text {
+  strokes(syllable_of(char), square).map(stroke => "{stroke.letter.symbol()}").join("")
+}
+
+test sequence {
+  '가' => "ㄱㅏㅏ"
+  '한' => "ㅎㅎㅎㅏㅏㄴ"
+  '물' => "ㅁㅁㅁㅜㅜㄹㄹㄹ"
+  '꽉' => "ㄱㄱㅗㅗㅏㅏㄱ"
+  '뷁' => "ㅂㅂㅂㅂㅜㅜㅔㅔㅔㄹㄹㄹㄱ"
+}
+
+test "in every syllable, each letter comes to the right of those before it, or below them" {
+  for code in 0xAC00..=0xD7A3 {
+    syllable = syllable_of(Char.of(u32(code)) else panic("not a character"))
+    placed = fit(syllable, stack(syllable))
+    for later in 1..placed.size {
+      for earlier in 0..later {
+        (a, b) = (placed[earlier].room, placed[later].room)
+
+        // A flat vowel's bar reaches a little way into the upright vowel's room.
+        reach = if placed[later].letter is :upright(_) { 4.0 } else { 0.0 }
+        expect b.left + reach > a.right or b.top > a.bottom
+      }
+    }
+  }
+}
+
+test "in every syllable, every stroke stays in the square" {
+  for code in 0xAC00..=0xD7A3 {
+    syllable = syllable_of(Char.of(u32(code)) else panic("not a character"))
+    for stroke in strokes(syllable, square) {
+      expect stroke.radius > 2.0
+      expect stroke.path.all(point => 0.0 < point.x < 100.0 and 0.0 < point.y < 100.0)
+    }
+  }
+}
+
+test "a final consonant pushes the other letters up" {
+  (open, closed) = (syllable_of('하'), syllable_of('한'))
+  expect stack(closed).initial.bottom < stack(open).initial.bottom
+}
