@@ -1,0 +1,92 @@
+// The slab of stone and the water on it. It's a grid of one size, whatever the terminal's size is.
+import ./weather { Weather }
+
+pub const width = 160
+pub const height = 88
+
+pub type Column = Int where 0 <= it < width
+pub type Row = Int where 0 <= it < height
+
+// A rectangle of cells, which includes all four of its edges.
+pub data Patch { left: Column, top: Row, right: Column, bottom: Row }
+
+// `film` clings to the stone, and is as deep as the wettest stroke over it. Where strokes cross,
+// the rest of their water stands on top as a `pool`, and the film doesn't dry until that has gone.
+pub data Cell { film: Size = 0, pool: Size = 0 }
+
+pub fn Cell.water(self) -> Int { @film + @pool }
+
+// A pool stands up in the air, so it dries this many times as fast as a film.
+const pool_exposure = 3
+
+pub type Stone { cells: List<Cell> } where cells.size == width * height
+
+pub fn Stone.new() -> Stone { Stone { cells: List.filled(width * height, Cell {}) } }
+
+pub fn Stone.at(self, x: Column, y: Row) -> Cell { @cells[y * width + x] }
+
+// All the water that's on the stone.
+pub fn Stone.water(self) -> Int { @cells.sum(cell => cell.water()) }
+
+pub fn Stone.is_dry(self, patch: Patch) -> Bool {
+  every y in patch.top..=patch.bottom {
+    every x in patch.left..=patch.right { @at(x, y) == Cell { film: 0, pool: 0 } }
+  }
+}
+
+pub fn Stone.pour(edit self, x: Column, y: Row, drops: Size) {
+  claim @water() == (old self).water() + drops
+  claim @at(x, y).film >= max(drops, (old self).at(x, y).film)
+
+  edit cell = @cells[y * width + x]
+  cell.pool += min(cell.film, drops)
+  cell.film = max(cell.film, drops)
+}
+
+// Lets one tick pass.
+pub fn Stone.dry(edit self, weather: Weather) {
+  // The brush's timing depends on this limit.
+  claim every index in 0..@cells.size {
+    @cells[index].film >= (old @cells)[index].film - weather.rate()
+  }
+
+  // Every wet cell loses some water, so no phrase has to wait forever.
+  claim every index in 0..@cells.size {
+    @cells[index].water() <= max((old @cells)[index].water() - 1, 0)
+  }
+
+  for index in 0..@cells.size {
+    cell = @cells[index]
+    if cell.pool > 0 {
+      @cells[index].pool = max(cell.pool - pool_exposure * weather.rate(), 0)
+    } else if cell.film > 0 {
+      @cells[index].film = max(cell.film - @loss(index % width, index / width, weather), 0)
+    }
+  }
+}
+
+// A film's edge takes the full force of the weather. Further in it's sheltered, by the grain of the
+// stone and by its distance from the left, where the breeze comes from.
+fn Stone.loss(self, x: Column, y: Row, weather: Weather) -> Int {
+  claim 1 <= result <= weather.rate()
+
+  if @is_beside_dry_stone(x, y) { return weather.rate() }
+  in_the_lee = weather.rate() - weather.breeze_rate() * x / (2 * width)
+  in_the_lee * (236 - grain(x / 2, y / 2) / 8) / 256
+}
+
+fn Stone.is_beside_dry_stone(self, x: Column, y: Row) -> Bool {
+  if x == 0 or y == 0 or x == width - 1 or y == height - 1 { return true }
+  @at(x - 1, y).film == 0
+    or @at(x + 1, y).film == 0
+    or @at(x, y - 1).film == 0
+    or @at(x, y + 1).film == 0
+}
+
+// How rough the stone is at a spot. It looks random, and never changes.
+pub fn grain(x: Int, y: Int) -> Int {
+  claim 0 <= result <= 255
+
+  mixed = (u32.wrap(x) *% 0x9E37_79B1) ^ (u32.wrap(y) *% 0x85EB_CA77)
+  Int(((mixed ^ (mixed >> 15)) *% 0x2C1B_3C6D) >> 24)
+}
