@@ -1,0 +1,104 @@
+// Works out which cells a stroke wets, when, and how much.
+import ./block { Stroke }
+import ./geometry { Point }
+import ./stone { Column, Patch, Row }
+
+// A cell gets `share` of the stroke's depth. The middle of a stroke gets at least all of it.
+pub data Mark { x: Column, y: Row, share: Share }
+pub type Share = Int where 0 <= it <= 2 * full_share
+pub const full_share = 256
+
+pub fn Mark.drops(self, depth: Size) -> Size { depth * @share / full_share }
+
+// Every step of a stroke takes the same time. The brush sets off slowly and gathers speed, so a
+// stroke's first steps are its shortest and wettest. These are their lengths in cells.
+const first_step = 0.9
+const last_step = 1.08
+
+// No point is further than this from the center of its cell.
+const half_diagonal = 0.71
+
+pub fn step_count(stroke: Stroke) -> Size {
+  steps = length(stroke.path) / ((first_step + last_step) / 2.0)
+  (steps.ceil().to_int(0, 1000) else panic("a stroke is far longer than the stone")) + 1
+}
+
+// Returns the marks that each step makes. A cell is marked once, by the step that wets it most.
+// `spread` scales the stroke's width, and nothing is marked outside `patch`.
+pub fn of_stroke(stroke: Stroke, spread: F64, patch: Patch) -> List<List<Mark>> {
+  claim result.size == step_count(stroke)
+
+  count = step_count(stroke)
+  var wettest = Map<(Column, Row), (Size, Share)>()
+  for step in 0..count {
+    for mark in footprint(tip_at(stroke, F64(step) / F64(max(count - 1, 1)), spread), patch) {
+      edit best = wettest.get_or_insert((mark.x, mark.y), (step, 0))
+      if mark.share > best.1 { best = (step, mark.share) }
+    }
+  }
+
+  var steps = List.filled(count, List<Mark>())
+  for (x, y), (step, share) in wettest { steps[step].push(Mark { x, y, share }) }
+  steps
+}
+
+// The brush's tip during one step. `dwell` is 1 where it's fastest, and more where it's slower.
+data Tip { center: Point, radius: F64, dwell: F64 }
+
+// `time` goes from 0 to 1 over the stroke.
+fn tip_at(stroke: Stroke, time: F64, spread: F64) -> Tip {
+  step = first_step + (last_step - first_step) * time
+  along = time * (first_step + step) / (first_step + last_step)
+  total = length(stroke.path)
+
+  // The tip splays as it lands, and narrows as a sweep leaves the stone.
+  splay = 1.0 + 0.2 * max(1.0 - along * total / (2.5 * stroke.radius), 0.0)
+  taper = if stroke.is_sweep { 1.0 - 0.55 * along.powi(4) } else { 1.0 }
+  Tip {
+    center: point_at(stroke.path, along * total),
+    radius: stroke.radius * spread * splay * taper,
+    dwell: last_step / step,
+  }
+}
+
+// The water is deepest in the middle of the tip, and thins to nothing at its rim.
+fn footprint(tip: Tip, patch: Patch) -> List<Mark> {
+  core = max(0.3 * tip.radius, half_diagonal)
+  rim = max(tip.radius, core) + 0.55
+  (left, right) = cells_within(rim, tip.center.x, patch.left, patch.right)
+  (top, bottom) = cells_within(rim, tip.center.y, patch.top, patch.bottom)
+  var marks = List<Mark>()
+  for y in top..=bottom {
+    for x in left..=right {
+      distance = tip.center.distance_to(Point { x: F64(x) + 0.5, y: F64(y) + 0.5 })
+      if distance >= rim { continue }
+      thickness = min((rim - distance) / (rim - core), 1.0).powi(2)
+      share = (F64(full_share) * thickness * tip.dwell).round().to_int(0, 2 * full_share)
+      marks.push(Mark { x, y, share: share else panic("the brush never dwells twice as long") })
+    }
+  }
+
+  marks
+}
+
+// The first and last cells within `reach` of `center`, of those from `first` to `last`.
+fn cells_within(reach: F64, center: F64, first: Int, last: Int) -> (Int, Int) {
+  ((center - reach).to_int_clamped(first, last), (center + reach).to_int_clamped(first, last))
+}
+
+fn length(path: [Point]) -> F64 {
+  var total = 0.0
+  for index in 1..path.size { total += path[index - 1].distance_to(path[index]) }
+  total
+}
+
+fn point_at(path: [Point], distance: F64) -> Point {
+  var left = distance
+  for index in 1..path.size {
+    segment = path[index - 1].distance_to(path[index])
+    if left < segment { return path[index - 1].toward(path[index], left / segment) }
+    left -= segment
+  }
+
+  path.last() else panic("a stroke has a path")
+}

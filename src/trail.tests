@@ -1,0 +1,42 @@
+const whole_stone = Patch { left: 0, top: 0, right: 159, bottom: 87 }
+
+// A bar along the middle of row 20, from column 10 to column 50.
+fn bar(is_sweep: Bool = false) -> Stroke {
+  path: List<Point> = [Point { x: 10.5, y: 20.5 }, Point { x: 50.5, y: 20.5 }]
+  Stroke { letter: :flat(:eu), path, radius: 3.0, is_sweep }
+}
+
+fn marks_of(stroke: Stroke, spread: F64 = 1.0, patch: Patch = whole_stone) -> List<Mark> {
+  of_stroke(stroke, spread, patch).flat_map(step => step)
+}
+
+fn share_at(x: Int, y: Int) -> Int {
+  marks_of(bar()).filter(mark => mark.x == x and mark.y == y).sum(mark => mark.share)
+}
+
+fn width_at(marks: [Mark], x: Int) -> Int { marks.count(mark => mark.x == x) }
+
+test "a stroke is unbroken, and is laid from its start to its end" {
+  middle = marks_of(bar()).filter(mark => mark.y == 20 and 10 <= mark.x <= 50)
+  expect middle.map(mark => Int(mark.x)) == List.filled_by(41, index => 10 + index)
+  expect middle.all(mark => mark.share >= full_share)
+}
+
+test "a stroke thins toward its edges" {
+  expect share_at(30, 20) > share_at(30, 21) > share_at(30, 22) > share_at(30, 23) > 0
+  expect share_at(30, 24) == 0 and share_at(30, 18) == share_at(30, 22)
+}
+
+test "the slow start of a stroke is wetter than its quick end" {
+  expect share_at(12, 20) > share_at(30, 20) > share_at(48, 20)
+}
+
+test "a sweep narrows, and a spread brush is wider" {
+  expect width_at(marks_of(bar(is_sweep: true)), 49) < width_at(marks_of(bar()), 49)
+  expect width_at(marks_of(bar(), spread: 1.3), 30) > width_at(marks_of(bar()), 30)
+}
+
+test "nothing is marked outside the patch" {
+  marks = marks_of(bar(), patch: Patch { left: 10, top: 19, right: 50, bottom: 21 })
+  expect marks.size == 41 * 3 and marks.all(mark => 10 <= mark.x <= 50 and 19 <= mark.y <= 21)
+}
