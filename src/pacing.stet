@@ -1,0 +1,96 @@
+// Decides how fast and how heavily to write each stroke, so that a phrase is whole before it dries.
+//
+// The brush keeps count of its *reserve*: how much the thinnest stroke so far can still lose and
+// stay legible. It suits itself to the weather of the moment, but always keeps enough in reserve to
+// rush through the rest if the weather should turn as fierce as it can.
+import ./weather { Rate, fiercest_rate }
+
+// From the slowest to the fastest. `speed` is in steps a tick, and `lift_ticks` is how long it
+// takes to get to the next stroke.
+pub table Pace | speed: Int | lift_ticks: Size | dip_ticks: Size {
+  slow         | 2          | 4                | 20
+  steady       | 3          | 3                | 14
+  brisk        | 4          | 2                | 9
+  quick        | 5          | 2                | 5
+  rushing      | 6          | 1                | 2
+}
+
+const max_pressure = 100
+pub type Pressure = Int where 1 <= it <= max_pressure
+
+// Drops that flow in a tick, for each unit of pressure.
+const flow = 16_000
+
+pub data Touch { pace: Pace, pressure: Pressure }
+
+// How deep the middle of a stroke is. The slower the brush goes, the more it leaves on each cell.
+pub fn Touch.depth(self) -> Size { @pressure * flow / @pace.speed }
+
+// How wide a stroke is, compared with its usual width.
+pub fn Touch.spread(self) -> F64 { 0.88 + 0.012 * F64(min(@pressure, 24)) }
+
+// A film this deep is still plain to see.
+pub const legible_depth = 5000
+
+pub fn Touch.reserve(self) -> Int { @depth() - legible_depth }
+
+// The last resort.
+pub const rush = Touch { pace: :rushing, pressure: max_pressure }
+
+// The brush writes so that the whole phrase will last for 11 s, and hurries if it would last for
+// less than 6 s.
+const wanted_viewing_ticks = 275
+const least_viewing_ticks = 150
+
+// The brush would rather go faster than flood the stone with a greater reserve than this.
+const ample_reserve = 125_000
+const usual_strokes_per_dip = 8
+
+// The longest that a stroke of this many steps can take, which is with a dip before it.
+pub fn Pace.most_ticks(self, steps: Size) -> Int { @dip_ticks + @ticks_without_dip(steps) }
+
+fn Pace.ticks_without_dip(self, steps: Size) -> Int { @lift_ticks + steps.ceil_div(@speed) }
+
+// `lengths` has the number of steps in each stroke.
+pub fn rush_ticks(lengths: [Size]) -> Int { lengths.sum(steps => Pace.rushing.most_ticks(steps)) }
+
+fn Pace.likely_ticks(self, lengths: [Size]) -> Int {
+  dips = lengths.size / usual_strokes_per_dip
+  lengths.sum(steps => @ticks_without_dip(steps)) + dips * @dip_ticks
+}
+
+// Whether a rush would finish these strokes in time, whatever the weather.
+pub fn can_finish(lengths: [Size], reserve: Int) -> Bool {
+  min(reserve, rush.reserve()) >= fiercest_rate * rush_ticks(lengths)
+}
+
+// The reserve that it takes to write the first stroke at this pace and rush the rest, in the
+// fiercest weather.
+pub fn Pace.safe_reserve(self, lengths: [Size]) -> Int {
+  fiercest_rate * (@most_ticks(lengths[0]) + rush_ticks(lengths[1..]))
+}
+
+// Chooses the touch for the first of the strokes that are left.
+pub fn choose(lengths: [Size], reserve: Int, rate: Rate) -> Touch {
+  require not lengths.is_empty()
+  claim if can_finish(lengths, reserve) {
+    min(reserve, result.reserve()) >= result.pace.safe_reserve(lengths)
+  }
+
+  for pace in Pace.all {
+    (ticks, safe) = (pace.likely_ticks(lengths), pace.safe_reserve(lengths))
+    is_too_slow = min(reserve, ample_reserve) < rate * (ticks + least_viewing_ticks)
+    if reserve < safe or (is_too_slow and pace is not :rushing) { continue }
+
+    touch = lightest(pace, max(safe, rate * (ticks + wanted_viewing_ticks)))
+    if touch.reserve() >= safe { return touch }
+  }
+
+  rush
+}
+
+// The lightest touch at this pace that has the reserve, or the heaviest if none has.
+fn lightest(pace: Pace, reserve: Size) -> Touch {
+  pressure = ((reserve + legible_depth) * pace.speed).ceil_div(flow)
+  Touch { pace, pressure: min(pressure, max_pressure) }
+}
