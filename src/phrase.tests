@@ -1,0 +1,30 @@
+// Shows a break between lines as /, and one between pages as |.
+fn broken(text: Str) -> Text {
+  pages(text).map(page => page.lines.map(line => Page { lines: [line] }.text()).join("/")).join("|")
+}
+
+test broken {
+  "물"                                  => "물"
+  "안녕하세요"                          => "안녕하세요"
+  " 봄 \t 바람\n"                       => "봄 바람"
+  "봄\u{3000}비"                        => "봄 비"
+  "물로 쓴 글씨"                        => "물로 쓴/글씨"
+  "이 또한 곧 가"                       => "이 또한/곧 가"
+  "고맙습니다만"                        => "고맙습/니다만"
+  "나 보기가 역겨워 가실 때에는 말없이" => "나 보기가/역겨워 가실|때에는/말없이"
+  "가나다라마바사아자차카"              => "가나다라/마바사아|자차카"
+  "\u{1112}\u{1161}\u{11AB}"            => "한"
+}
+
+test "anything but syllables and spaces is refused" {
+  expect pages("") fails Problem.blank
+  expect pages("  ") fails Problem.blank
+  expect pages("안녕!") fails Problem.not_a_syllable('!')
+  expect pages("ㅋㅋ") fails Problem.not_a_syllable('ㅋ')
+}
+
+test "the pages have the phrase's syllables, in order" (first: Word, rest: List<Word>) {
+  words = [first] + rest
+  text = words.map(word => word.map(syllable => "{syllable.symbol()}").join("")).join(" ")
+  expect pages(text).flat_map(page => page.syllables()) == words.flat_map(word => word)
+}
