@@ -1,0 +1,73 @@
+// Sets a page out on the stone, as large as it will go.
+import ./block { Stroke }
+import ./geometry { Rect }
+import ./hangul { Syllable }
+import ./phrase { Page, space_width, syllable_width }
+import ./stone { Patch }
+
+// Which half of the stone a page takes, if it only needs half.
+pub type Half = upper | lower
+
+pub fn Half.other(self) -> Half {
+  if self is :upper { :lower } else { :upper }
+}
+
+pub data Square { syllable: Syllable, rect: Rect }
+pub data Layout { patch: Patch, squares: List<Square> }
+
+// The most cells from one syllable to the next, and the part of that which is left bare on each
+// side.
+const max_pitch = 72.0
+const margin = 0.045
+
+pub fn arrange(page: Page, half: Half) -> Layout {
+  (stone_width, stone_height) = (F64(stone.width), F64(stone.height))
+  widest = page.lines.map(line => phrase.width(line)).max() else panic("a page has a line")
+  line_count = F64(page.lines.size)
+  pitch = min(max_pitch, min(stone_width / in_syllables(widest), stone_height / line_count))
+  height = pitch * line_count
+  middle = match half {
+    _ if height > stone_height / 2.0 => stone_height / 2.0
+    :upper => stone_height / 2.0 - height / 2.0
+    :lower => stone_height / 2.0 + height / 2.0
+  }
+
+  top = middle - height / 2.0
+  var squares = List<Square>()
+  for row, line in page.lines {
+    var left = (stone_width - pitch * in_syllables(phrase.width(line))) / 2.0
+    for word in line {
+      for syllable in word {
+        squares.push(Square { syllable, rect: square_at(left, top + pitch * F64(row), pitch) })
+        left += pitch
+      }
+
+      left += pitch * in_syllables(space_width)
+    }
+  }
+
+  left = (stone_width - pitch * in_syllables(widest)) / 2.0
+  area = Rect { left, top, right: stone_width - left, bottom: top + height }
+  Layout { patch: cells_in(area), squares }
+}
+
+fn in_syllables(width: Int) -> F64 { F64(width) / F64(syllable_width) }
+
+fn square_at(left: F64, top: F64, pitch: F64) -> Rect {
+  (near, far) = (pitch * margin, pitch * (1.0 - margin))
+  Rect { left: left + near, top: top + near, right: left + far, bottom: top + far }
+}
+
+// The cells whose centers are in `area`.
+fn cells_in(area: Rect) -> Patch {
+  Patch {
+    left: nearest(area.left),
+    top: nearest(area.top),
+    right: nearest(area.right) - 1,
+    bottom: nearest(area.bottom) - 1,
+  }
+}
+
+fn nearest(length: F64) -> Int { length.round().to_int() else panic("a layout is finite") }
+
+pub fn Square.strokes(self) -> List<Stroke> { block.strokes(@syllable, @rect) }
