@@ -3,6 +3,7 @@
 // The brush keeps count of its *reserve*: how much the thinnest stroke so far can still lose and
 // stay legible. It suits itself to the weather of the moment, but always keeps enough in reserve to
 // rush through the rest if the weather should turn as fierce as it can.
+import ./trail { Length }
 import ./weather { Rate, fiercest_rate }
 
 // From the slowest to the fastest. `speed` is in steps a tick, and `lift_ticks` is how long it
@@ -47,34 +48,49 @@ const ample_reserve = 125_000
 const usual_strokes_per_dip = 8
 
 // The longest that a stroke of this many steps can take, which is with a dip before it.
-pub fn Pace.most_ticks(self, steps: Size) -> Int { @dip_ticks + @ticks_without_dip(steps) }
+fn Pace.most_ticks(self, steps: Length) -> Int { @dip_ticks + @ticks_without_dip(steps) }
 
-fn Pace.ticks_without_dip(self, steps: Size) -> Int { @lift_ticks + steps.ceil_div(@speed) }
+fn Pace.ticks_without_dip(self, steps: Length) -> Int { @lift_ticks + steps.ceil_div(@speed) }
 
 // `lengths` has the number of steps in each stroke.
-pub fn rush_ticks(lengths: [Size]) -> Int { lengths.sum(steps => Pace.rushing.most_ticks(steps)) }
+pub fn rush_ticks(lengths: [Length]) -> Int {
+  claim result == time_to_rush(lengths)
 
-fn Pace.likely_ticks(self, lengths: [Size]) -> Int {
+  lengths.sum(steps => Pace.rushing.most_ticks(steps))
+}
+
+pub spec fn time_to_write(steps: Int, pace: Pace) -> Int {
+  pace.dip_ticks + pace.lift_ticks + steps.ceil_div(pace.speed)
+}
+
+pub spec fn time_to_rush(lengths: [Length]) -> Int {
+  lengths.sum(steps => time_to_write(steps, :rushing))
+}
+
+fn Pace.likely_ticks(self, lengths: [Length]) -> Int {
   dips = lengths.size / usual_strokes_per_dip
   lengths.sum(steps => @ticks_without_dip(steps)) + dips * @dip_ticks
 }
 
 // Whether a rush would finish these strokes in time, whatever the weather.
-pub fn can_finish(lengths: [Size], reserve: Int) -> Bool {
+pub fn can_finish(lengths: [Length], reserve: Int) -> Bool {
   min(reserve, rush.reserve()) >= fiercest_rate * rush_ticks(lengths)
 }
 
 // The reserve that it takes to write the first stroke at this pace and rush the rest, in the
 // fiercest weather.
-pub fn Pace.safe_reserve(self, lengths: [Size]) -> Int {
+fn Pace.safe_reserve(self, lengths: [Length]) -> Int {
   fiercest_rate * (@most_ticks(lengths[0]) + rush_ticks(lengths[1..]))
 }
 
 // Chooses the touch for the first of the strokes that are left.
-pub fn choose(lengths: [Size], reserve: Int, rate: Rate) -> Touch {
+pub fn choose(lengths: [Length], reserve: Int, rate: Rate) -> Touch {
   require not lengths.is_empty()
-  claim if can_finish(lengths, reserve) {
-    min(reserve, result.reserve()) >= result.pace.safe_reserve(lengths)
+
+  // If a rush could finish in time before this stroke, it still can after it.
+  claim if min(reserve, rush.reserve()) >= fiercest_rate * time_to_rush(lengths) {
+    min(reserve, result.reserve())
+      >= fiercest_rate * (time_to_write(lengths[0], result.pace) + time_to_rush(lengths[1..]))
   }
 
   for pace in Pace.all {

@@ -1,7 +1,7 @@
 const mild = 48
 const fair = 108
 
-fn strokes(count: Size) -> List<Size> { List.filled(count, 20) }
+fn strokes(count: Size) -> List<Length> { List.filled(count, 20) }
 
 fn first_touch(count: Size, rate: Rate) -> Touch { choose(strokes(count), rush.reserve(), rate) }
 

@@ -26,7 +26,7 @@ pub fn Stone.new() -> Stone { Stone { cells: List.filled(width * height, Cell {}
 pub fn Stone.at(self, x: Column, y: Row) -> Cell { @cells[y * width + x] }
 
 // All the water that's on the stone.
-pub fn Stone.water(self) -> Int { @cells.sum(cell => cell.water()) }
+pub spec fn Stone.water(self) -> Int { @cells.sum(cell => cell.film + cell.pool) }
 
 pub fn Stone.is_dry(self, patch: Patch) -> Bool {
   every y in patch.top..=patch.bottom {

@@ -18,17 +18,19 @@ const last_step = 1.08
 // No point is further than this from the center of its cell.
 const half_diagonal = 0.71
 
-pub fn step_count(stroke: Stroke) -> Size {
+// A stroke's length in steps.
+pub type Length = Size where it > 0
+
+pub fn step_count(stroke: Stroke) -> Length {
   steps = length(stroke.path) / ((first_step + last_step) / 2.0)
   (steps.ceil().to_int(0, 1000) else panic("a stroke is far longer than the stone")) + 1
 }
 
-// Returns the marks that each step makes. A cell is marked once, by the step that wets it most.
-// `spread` scales the stroke's width, and nothing is marked outside `patch`.
-pub fn of_stroke(stroke: Stroke, spread: F64, patch: Patch) -> List<List<Mark>> {
-  claim result.size == step_count(stroke)
+// Returns the marks that each of `count` steps makes. A cell is marked once, by the step that wets
+// it most. `spread` scales the stroke's width, and nothing is marked outside `patch`.
+pub fn of_stroke(stroke: Stroke, count: Length, spread: F64, patch: Patch) -> List<List<Mark>> {
+  claim result.size == count
 
-  count = step_count(stroke)
   var wettest = Map<(Column, Row), (Size, Share)>()
   for step in 0..count {
     for mark in footprint(tip_at(stroke, F64(step) / F64(max(count - 1, 1)), spread), patch) {

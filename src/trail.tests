@@ -7,7 +7,7 @@ fn bar(is_sweep: Bool = false) -> Stroke {
 }
 
 fn marks_of(stroke: Stroke, spread: F64 = 1.0, patch: Patch = whole_stone) -> List<Mark> {
-  of_stroke(stroke, spread, patch).flat_map(step => step)
+  of_stroke(stroke, step_count(stroke), spread, patch).flat_map(step => step)
 }
 
 fn share_at(x: Int, y: Int) -> Int {

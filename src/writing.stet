@@ -1,0 +1,123 @@
+// Writes one page, a tick at a time.
+import ./block { Stroke }
+import ./brush { Brush }
+import ./layout { Layout }
+import ./pacing { Touch }
+import ./stone { Patch, Stone }
+import ./trail { Length, Mark }
+import ./weather { Rate, fiercest_rate }
+
+// Larger characters get a larger brush. It holds this many drops for each cell of a syllable.
+const capacity_per_cell = 26_000.0
+
+// What the brush has decided about a stroke. It dips, if it has to, then moves there, then draws.
+pub data Plan { touch: Touch, steps: List<List<Mark>>, dip_ticks: Size, lift_ticks: Size }
+
+pub type Writing {
+  pub readonly patch: Patch,
+  pub readonly strokes: List<Stroke>,
+  pub readonly brush: Brush,
+  // How many strokes are done, and how many steps of the next. `step` is 0 between strokes.
+  pub readonly finished: Size = 0,
+  pub readonly step: Size = 0,
+  // It's none once the page is whole.
+  pub readonly plan: Plan?,
+  // The number of steps in each stroke.
+  lengths: List<Length>,
+  // How much more the thinnest stroke can lose and stay legible.
+  reserve: Int,
+}
+  claim @finished <= @lengths.size and (@plan is none) == (@finished == @lengths.size)
+  claim if @plan is some(plan) { @step < plan.steps.size == @lengths[@finished] }
+
+  // Once a stroke has begun, nothing is left to do but draw it.
+  claim if @step > 0 {
+    @plan is some(plan) and plan.dip_ticks == 0 and plan.lift_ticks == 0
+  }
+
+  // The reserve never runs out, and is enough to finish in any weather.
+  claim 0 <= @reserve <= pacing.rush.reserve()
+  claim if @plan is some(plan) {
+    @reserve
+      >= fiercest_rate * (ticks_left(plan, @step) + pacing.time_to_rush(@lengths[@finished + 1..]))
+  }
+
+spec fn ticks_left(plan: Plan, step: Int) -> Int {
+  plan.dip_ticks + plan.lift_ticks + (plan.steps.size - step).ceil_div(plan.touch.pace.speed)
+}
+
+pub fn Writing.new(page: Layout, rate: Rate) -> Writing {
+  claim result.patch == page.patch and result.finished == 0 and result.step == 0
+
+  strokes = page.squares.flat_map(square => square.strokes())
+  lengths = strokes.map(stroke => trail.step_count(stroke))
+  reserve = pacing.rush.reserve()
+  if lengths.is_empty() or not pacing.can_finish(lengths, reserve) {
+    panic("a page has at least one stroke, and few enough to rush through")
+  }
+
+  capacity = (capacity_per_cell * page.squares[0].rect.width().powi(2)).to_int()
+  brush = Brush.new(capacity else panic("a layout is finite"))
+  touch = pacing.choose(lengths, reserve, rate)
+  plan = plan_stroke(strokes[0], lengths[0], touch, page.patch, brush)
+  Writing {
+    patch: page.patch,
+    strokes,
+    brush,
+    plan,
+    lengths,
+    reserve: min(reserve, touch.reserve()),
+  }
+}
+
+// The brush dips first if it hasn't enough for the whole stroke.
+fn plan_stroke(stroke: Stroke, length: Length, touch: Touch, patch: Patch, brush: Brush) -> Plan {
+  steps = trail.of_stroke(stroke, length, touch.spread(), patch)
+  needed = steps.sum(marks => marks.sum(mark => mark.drops(touch.depth())))
+  dip_ticks = if brush.held < needed { touch.pace.dip_ticks } else { 0 }
+  Plan { touch, steps, dip_ticks, lift_ticks: touch.pace.lift_ticks }
+}
+
+pub fn Writing.is_whole(self) -> Bool { @plan is none }
+
+// `rate` is how fast the stone is drying during this tick.
+pub fn Writing.tick(edit self, edit stone: Stone, rate: Rate) {
+  // The brush never lays down more water than it holds, and it loses all that it lays.
+  claim stone.water() - (old stone).water() == max(old @brush.held - @brush.held, 0)
+
+  // It takes up water only between strokes.
+  claim if @brush.held > old @brush.held { old @step == 0 and @step == 0 }
+
+  // It goes on with a stroke until that ends, and then takes the next.
+  claim (@finished == old @finished and @step >= old @step)
+    or (@finished == old @finished + 1 and @step == 0 and (old self).is_at_last_steps())
+
+  edit plan = @plan else return
+  @reserve -= rate
+  if plan.dip_ticks > 0 {
+    plan.dip_ticks -= 1
+    @brush.soak(plan.dip_ticks)
+    return
+  }
+
+  if plan.lift_ticks > 0 {
+    plan.lift_ticks -= 1
+    return
+  }
+
+  end = min(@step + plan.touch.pace.speed, plan.steps.size)
+  @brush.lay(edit stone, plan.steps[@step..end].flat_map(marks => marks), plan.touch.depth())
+  @step = end
+  if end < plan.steps.size { return }
+
+  (@finished, @step, @plan) = (@finished + 1, 0, none)
+  if @finished < @lengths.size {
+    touch = pacing.choose(@lengths[@finished..], @reserve, rate)
+    @reserve = min(@reserve, touch.reserve())
+    @plan = plan_stroke(@strokes[@finished], @lengths[@finished], touch, @patch, @brush)
+  }
+}
+
+spec fn Writing.is_at_last_steps(self) -> Bool {
+  @plan is some(plan) and @step + plan.touch.pace.speed >= plan.steps.size
+}

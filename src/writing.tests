@@ -1,0 +1,121 @@
+import ./geometry
+import ./hangul
+import ./phrase
+import ./weather { Weather }
+
+const mildest = Weather { sun: 0, breeze: 0 }
+const fiercest = Weather { sun: 4, breeze: 4 }
+
+fn layout_of(text: Str) -> Layout { layout.arrange(phrase.pages(text)[0], :upper) }
+
+// What happened while a page was written.
+data Outcome { stone: Stone, ticks: Int, dips: Int, touches: List<Touch> }
+
+// Writes the page, and checks the brush's rules from outside at every tick.
+fn write(page: Layout, weather_at: fn(Int) -> Weather) -> Outcome {
+  var writing = Writing.new(page, weather_at(0).rate())
+  var outcome = Outcome { stone: Stone.new(), ticks: 0, dips: 0, touches: [] }
+  var was_dipping = false
+  while writing.plan is some(plan) {
+    (touch, held, step) = (plan.touch, writing.brush.held, writing.step)
+    needed = plan.steps.sum(marks => marks.sum(mark => mark.drops(touch.depth())))
+    if plan.dip_ticks == 0 and step == 0 { expect held >= needed }
+    if outcome.touches.size == writing.finished { outcome.touches.push(touch) }
+
+    now = weather_at(outcome.ticks)
+    outcome.stone.dry(now)
+    writing.tick(edit outcome.stone, now.rate())
+    outcome.ticks += 1
+
+    is_dipping = writing.brush.held > held
+    if is_dipping { expect step == 0 }
+    if is_dipping and not was_dipping { outcome.dips += 1 }
+    was_dipping = is_dipping
+  }
+
+  outcome
+}
+
+// Whether every stroke can be followed from end to end on the stone. This goes by the strokes'
+// own paths, and not by the brush's marks or its reserve.
+fn is_legible(page: Layout, stone: Stone) -> Bool {
+  page.squares.flat_map(square => square.strokes()).all(stroke => {
+    every index in 1..stroke.path.size {
+      every tenth in 0..=10 {
+        is_wet_near(stone, stroke.path[index - 1].toward(stroke.path[index], F64(tenth) / 10.0))
+      }
+    }
+  })
+}
+
+// Looks at the four cells whose centers surround the point.
+fn is_wet_near(stone: Stone, point: geometry.Point) -> Bool {
+  (left, top) = ((point.x - 0.5).to_int_clamped(), (point.y - 0.5).to_int_clamped())
+  [(0, 0), (1, 0), (0, 1), (1, 1)].any(((right, down)) => {
+    stone.at(left + right, top + down).film >= 5000
+  })
+}
+
+test "in steady weather a phrase is whole, and stays so for five seconds" {
+  page = layout_of(each("물", "안녕하세요", "열한 시 오십구 분"))
+  steady = each(mildest, Weather {}, fiercest)
+  var stone = write(page, _ => steady).stone
+  for _ in 0..125 { stone.dry(steady) }
+  expect is_legible(page, stone)
+}
+
+test "a phrase is whole even if the weather turns as fierce as it can" {
+  page = layout_of("여덟 시 삼십팔 분")
+  turn = each(1, 30, 150, 300, 450, 600)
+  expect is_legible(page, write(page, tick => if tick < turn { mildest } else { fiercest }).stone)
+}
+
+type TenSyllables = List<hangul.Syllable> where 1 <= it.size <= 10
+
+test "any page is whole in any changing weather" (
+  syllables: TenSyllables,
+  first: Weather,
+  later: List<Weather>,
+) {
+  set_time_limit(120s)
+  page = layout_of(syllables.map(syllable => "{syllable.symbol()}").join(""))
+  spells = [first] + later
+  expect is_legible(page, write(page, tick => spells[tick / 60 % spells.size]).stone)
+}
+
+// The syllable that takes longest to rush through, at the size that a full page has.
+fn hardest_syllable() -> Char {
+  rect = layout_of("가".repeat(10)).squares[0].rect
+  chars =
+    List.filled_by(11_172, index => Char.of(u32(0xAC00 + index)) else panic("not a character"))
+  hardest = chars.max_by(char => {
+    syllable = hangul.split(char) else panic("not a syllable")
+    pacing.rush_ticks(block.strokes(syllable, rect).map(stroke => trail.step_count(stroke)))
+  })
+
+  hardest else panic("there are syllables")
+}
+
+test "the hardest pages of each length are whole in the fiercest weather" {
+  set_time_limit(120s)
+  hardest = "{hardest_syllable()}"
+  for count in 1..=10 {
+    // 아 and 그 have the longest strokes, and the first stroke of a page is the wettest.
+    for first in [hardest[..], "아", "그"] {
+      page = layout_of(first + hardest.repeat(count - 1))
+      expect is_legible(page, write(page, _ => fiercest).stone)
+    }
+  }
+}
+
+test "the brush dips when it needs to, and more often when it writes heavily" {
+  page = layout_of("열한 시 오십구 분")
+  (mild, fierce) = (write(page, _ => mildest), write(page, _ => fiercest))
+  expect 1 < mild.dips < fierce.dips < fierce.touches.size / 3
+  expect fierce.ticks < mild.ticks
+}
+
+test "the first strokes, which have to last longest, are the wettest" {
+  touches = write(layout_of("열한 시 오십구 분"), _ => Weather {}).touches
+  expect touches[0].depth() > 2 * touches[touches.size - 1].depth()
+}
