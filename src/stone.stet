@@ -28,9 +28,19 @@ pub fn Stone.at(self, x: Column, y: Row) -> Cell { @cells[y * width + x] }
 // All the water that's on the stone.
 pub spec fn Stone.water(self) -> Int { @cells.sum(cell => cell.film + cell.pool) }
 
+pub spec fn Stone.has_no_water_in(self, patch: Patch) -> Bool {
+  every index, cell in @cells {
+    if patch.left <= index % width <= patch.right and patch.top <= index / width <= patch.bottom {
+      cell.film + cell.pool == 0
+    }
+  }
+}
+
 pub fn Stone.is_dry(self, patch: Patch) -> Bool {
-  every y in patch.top..=patch.bottom {
-    every x in patch.left..=patch.right { @at(x, y) == Cell { film: 0, pool: 0 } }
+  claim result == @has_no_water_in(patch)
+
+  every index in patch.top * width..(patch.bottom + 1) * width {
+    @cells[index] == Cell {} or not (patch.left <= index % width <= patch.right)
   }
 }
 

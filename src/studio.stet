@@ -1,0 +1,59 @@
+// Everything in the window: the stone, the weather, and what's written next and when.
+import time { TimeOfDay }
+import ./clock
+import ./layout { Half, Layout }
+import ./phrase { Page }
+import ./stone { Stone }
+import ./weather { Weather }
+import ./writing { Writing }
+
+pub type Studio {
+  pub weather: Weather = Weather {},
+  pub readonly stone: Stone,
+  // It's none while the brush waits for the stone to dry.
+  pub readonly writing: Writing? = none,
+  // The page that's being written, or else the last one that was.
+  pub readonly caption: Text = "",
+  // The pages of the supplied phrases, which are written in turn, round and round.
+  pub readonly pages: List<Page>,
+  pub readonly tells_time: Bool,
+  next_page: Size = 0,
+  half: Half = :upper,
+}
+  claim @next_page < @pages.size or (@pages.is_empty() and @tells_time)
+
+// With no pages, it tells the time.
+pub fn Studio.new(take pages: List<Page>) -> Studio {
+  Studio { stone: Stone.new(), tells_time: pages.is_empty(), pages }
+}
+
+// Changes between the time and the supplied phrases, from the next page on.
+pub fn Studio.switch_text(edit self) {
+  if not @pages.is_empty() { @tells_time = not @tells_time }
+}
+
+pub fn Studio.tick(edit self, now: TimeOfDay) {
+  // A page begins only on a patch that has no water anywhere on it.
+  claim if old @writing is none and @writing is some(begun) { @stone.has_no_water_in(begun.patch) }
+
+  // A page is never put aside for another.
+  claim if old @writing is some(earlier) and @writing is some(later) {
+    later.patch == earlier.patch and later.finished >= earlier.finished
+  }
+
+  @stone.dry(@weather)
+  if edit @writing is some(writing) {
+    writing.tick(edit @stone, @weather.rate())
+    if writing.is_whole() { @writing = none }
+    return
+  }
+
+  page = if @tells_time { clock.page(now) } else { @pages[@next_page] }
+  arranged = layout.arrange(page, @half)
+  if not @stone.is_dry(arranged.patch) { return }
+
+  @writing = Writing.new(arranged, @weather.rate())
+  @caption = page.text()
+  @half = @half.other()
+  if not @tells_time { @next_page = (@next_page + 1) % @pages.size }
+}

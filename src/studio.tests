@@ -1,0 +1,92 @@
+import ./stone { Patch }
+import ./weather { Level }
+
+const noon = TimeOfDay { hour: 12, minute: 0, second: 0, ms: 0 }
+
+fn studio_with(phrases: [Str]) -> Studio {
+  Studio.new(phrases.flat_map(text => phrase.pages(text)))
+}
+
+// Runs until another page begins, and returns how many ticks the brush waited for it.
+fn begin_next(edit studio: Studio, now: TimeOfDay = noon) -> Int {
+  while studio.writing is not none { studio.tick(now) }
+  var waited = 0
+  loop {
+    studio.tick(now)
+    if studio.writing is not none { return waited }
+    waited += 1
+  }
+}
+
+fn next_caption(edit studio: Studio, now: TimeOfDay = noon) -> Text {
+  _ = begin_next(edit studio, now)
+  studio.caption
+}
+
+test "with no phrase it writes the time, as it is when the brush begins" {
+  var studio = studio_with([])
+  expect next_caption(edit studio) == "열두 시 정각"
+  studio.switch_text()
+  expect next_caption(edit studio, noon.plus(1m)) == "열두 시 일 분"
+}
+
+test "phrases are written in turn, and the time can come between them" {
+  var studio = studio_with(["봄", "여름"])
+  expect next_caption(edit studio) == "봄"
+  studio.switch_text()
+  expect studio.caption == "봄" and next_caption(edit studio) == "열두 시 정각"
+  studio.switch_text()
+  expect next_caption(edit studio) == "여름"
+  expect next_caption(edit studio) == "봄"
+}
+
+test "a phrase waits for its own patch, and not for the rest of the stone" {
+  var studio = studio_with(["가나다라", "고마워요", "물"])
+  expect begin_next(edit studio) == 0
+  expect begin_next(edit studio) == 0
+  expect not studio.stone.is_dry(Patch { left: 0, top: 0, right: 159, bottom: 43 })
+  expect begin_next(edit studio) > 250
+}
+
+test "the sun shortens the wait" {
+  var fair = studio_with([])
+  _ = begin_next(edit fair)
+  while fair.writing is not none { fair.tick(noon) }
+  var sunny = copy fair
+  sunny.weather.sun = 4
+  expect begin_next(edit sunny) < begin_next(edit fair) < 1000
+}
+
+type Change = sun(Level) | breeze(Level) | switch
+type Changes = List<Change> where it.size <= 12
+
+test "whatever the keys do, water falls only on a patch that was dry" (changes: Changes) {
+  set_time_limit(120s)
+  var studio = studio_with(["가나다라", "고마워요", "물"])
+  for change in changes + [:switch] {
+    match change {
+      :sun(level) => studio.weather.sun = level
+      :breeze(level) => studio.weather.breeze = level
+      :switch => studio.switch_text()
+    }
+
+    for _ in 0..150 { check_tick(edit studio) }
+  }
+}
+
+fn check_tick(edit studio: Studio) {
+  before = copy studio.stone
+  patch = studio.writing?.patch
+  studio.tick(noon)
+  begun = if patch is none { studio.writing?.patch } else { none }
+  for y in 0..stone.height {
+    for x in 0..stone.width {
+      if studio.stone.at(x, y).water() > before.at(x, y).water() { expect holds(patch, x, y) }
+      if holds(begun, x, y) { expect studio.stone.at(x, y).water() == 0 }
+    }
+  }
+}
+
+fn holds(area: Patch?, x: Int, y: Int) -> Bool {
+  area is some(patch) and patch.left <= x <= patch.right and patch.top <= y <= patch.bottom
+}
