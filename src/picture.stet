@@ -1,0 +1,121 @@
+// Paints the stone on a frame of any size. Each character shows two pixels, one above the other.
+import colors { ColorSupport }
+import extra/tui { Color, Frame, Style }
+import ./stone { Stone }
+import ./weather { Weather, max_level }
+
+data Rgb { red: F64, green: F64, blue: F64 }
+
+const stone_in_shade = Rgb { red: 150.0, green: 155.0, blue: 160.0 }
+const stone_in_sun = Rgb { red: 232.0, green: 216.0, blue: 184.0 }
+const soaked_stone = Rgb { red: 16.0, green: 24.0, blue: 34.0 }
+const reflected_sky = Rgb { red: 70.0, green: 128.0, blue: 180.0 }
+
+// How the water looks at a spot. Both go from 0 to 1.
+data Look { darkness: F64 = 0.0, shine: F64 = 0.0 }
+
+// Where the stone is among the pixels. It's as large as fits, and bare paving fills the rest.
+data Viewport { left: F64, top: F64, cells_per_pixel: F64 }
+
+pub fn draw(edit frame: Frame, slab: Stone, weather: Weather, palette: ColorSupport) {
+  viewport = Viewport.new(frame.columns, 2 * frame.rows)
+  for row in 0..frame.rows {
+    for x in 0..frame.columns {
+      upper = viewport.look(slab, x, 2 * row)
+      lower = viewport.look(slab, x, 2 * row + 1)
+      if palette is :true_color | :ansi256 {
+        color = pixel(upper, x, 2 * row, weather).shown_in(palette)
+        background = pixel(lower, x, 2 * row + 1, weather).shown_in(palette)
+        frame.put(x, row, "▀", Style { color, background })
+      } else {
+        frame.put(x, row, shading(upper.darkness, lower.darkness), Style {})
+      }
+    }
+  }
+}
+
+fn Viewport.new(width: Size, height: Size) -> Viewport {
+  cells_per_pixel = max(F64(stone.width) / F64(width), F64(stone.height) / F64(height))
+  Viewport {
+    left: (F64(stone.width) - F64(width) * cells_per_pixel) / 2.0,
+    top: (F64(stone.height) - F64(height) * cells_per_pixel) / 2.0,
+    cells_per_pixel,
+  }
+}
+
+// Averages four spots in the pixel, so that a thin stroke can't fall between two pixels.
+fn Viewport.look(self, slab: Stone, x: Int, y: Int) -> Look {
+  (left, top) = (@left + F64(x) * @cells_per_pixel, @top + F64(y) * @cells_per_pixel)
+  (near, far) = (0.25 * @cells_per_pixel, 0.75 * @cells_per_pixel)
+  upper = look_at(slab, left + near, top + near).toward(look_at(slab, left + far, top + near), 0.5)
+  lower = look_at(slab, left + near, top + far).toward(look_at(slab, left + far, top + far), 0.5)
+  upper.toward(lower, 0.5)
+}
+
+// Blends the four cells around a point, so that strokes stay smooth on a large terminal.
+fn look_at(slab: Stone, x: F64, y: F64) -> Look {
+  (left, top) = ((x - 0.5).floor(), (y - 0.5).floor())
+  (across, down) = (x - 0.5 - left, y - 0.5 - top)
+  (column, row) = (left.to_int_clamped(-2, stone.width), top.to_int_clamped(-2, stone.height))
+  upper = look_of(slab, column, row).toward(look_of(slab, column + 1, row), across)
+  lower = look_of(slab, column, row + 1).toward(look_of(slab, column + 1, row + 1), across)
+  upper.toward(lower, down)
+}
+
+// A little water darkens stone a good deal, and more darkens it only slowly.
+fn look_of(slab: Stone, x: Int, y: Int) -> Look {
+  if not (0 <= x < stone.width and 0 <= y < stone.height) { return Look {} }
+  cell = slab.at(x, y)
+  if cell.water() == 0 { return Look {} }
+  Look {
+    darkness: 0.6 * saturation(cell.water(), 2500.0) + 0.4 * saturation(cell.water(), 25_000.0),
+    shine: saturation(cell.pool, 30_000.0),
+  }
+}
+
+// Rises from 0 toward 1, and is a half at `half` drops.
+fn saturation(drops: Int, half: F64) -> F64 { F64(drops) / (F64(drops) + half) }
+
+fn pixel(look: Look, x: Int, y: Int, weather: Weather) -> Rgb {
+  lit = stone_in_shade.toward(stone_in_sun, F64(weather.sun) / F64(max_level))
+  speckle = F64(stone.grain(x, y) + stone.grain((x + y) / 5, y / 2)) / 510.0
+  lit
+    .toward(soaked_stone, 0.06 * speckle)
+    .toward(soaked_stone, look.darkness)
+    .toward(reflected_sky, look.shine)
+}
+
+// Few of the 256 colors are near a stone's, so its shades come from their 24 grays.
+fn Rgb.shown_in(self, palette: ColorSupport) -> Color {
+  if palette is :true_color { return :rgb(channel(@red), channel(@green), channel(@blue)) }
+  gray = 0.3 * @red + 0.6 * @green + 0.1 * @blue
+  :numbered(u8(232 + (gray / 10.0).to_int_clamped(0, 23)))
+}
+
+fn channel(value: F64) -> u8 { u8(value.to_int_clamped(0, 255)) }
+
+// Shows the water by characters alone, for a terminal with few colors or none.
+fn shading(upper: F64, lower: F64) -> Str {
+  if max(upper, lower) > 0.45 and min(upper, lower) < 0.6 * max(upper, lower) {
+    return if upper > lower { "▀" } else { "▄" }
+  }
+
+  [" ", "░", "▒", "▓", "█"][((upper + lower) * 3.0).to_int_clamped(0, 4)]
+}
+
+fn mix(from: F64, to: F64, fraction: F64) -> F64 { from + (to - from) * fraction }
+
+fn Look.toward(self, other: Look, fraction: F64) -> Look {
+  Look {
+    darkness: mix(@darkness, other.darkness, fraction),
+    shine: mix(@shine, other.shine, fraction),
+  }
+}
+
+fn Rgb.toward(self, other: Rgb, fraction: F64) -> Rgb {
+  Rgb {
+    red: mix(@red, other.red, fraction),
+    green: mix(@green, other.green, fraction),
+    blue: mix(@blue, other.blue, fraction),
+  }
+}

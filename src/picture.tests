@@ -1,0 +1,60 @@
+import ./pacing
+
+// Wet from column 40 to column 119, and from row 40 to row 45.
+fn stone_with_bar(drops: Size) -> Stone {
+  var slab = Stone.new()
+  for y in 40..46 {
+    for x in 40..120 { slab.pour(x, y, drops) }
+  }
+
+  slab
+}
+
+fn drawn(slab: Stone, size: (Int, Int), palette: ColorSupport, sun: Int = 2) -> Frame {
+  var frame = Frame.new(size)
+  draw(edit frame, slab, Weather { sun }, palette)
+  frame
+}
+
+// The red, green and blue of the upper pixel at the middle of the bar.
+fn middle_of(slab: Stone, sun: Int = 2) -> (u8, u8, u8) {
+  var column = 0
+  for run in drawn(slab, (80, 22), :true_color, sun).runs()[10] {
+    column += run.text.char_count()
+    if column > 40 and run.style.color is :rgb(red, green, blue) { return (red, green, blue) }
+  }
+
+  panic("the stone has no color")
+}
+
+test "deeper water is darker, and what the brush counts as legible is plain to see" {
+  (dry, damp) = (middle_of(Stone.new()), middle_of(stone_with_bar(pacing.legible_depth)))
+  expect middle_of(stone_with_bar(80_000)).1 < damp.1 < dry.1 - 50
+}
+
+test "a pool reflects the sky, and the sun warms the stone" {
+  var crossed = stone_with_bar(40_000)
+  for (x, y) in [(80, 40), (81, 40), (80, 41), (81, 41)] { crossed.pour(x, y, 40_000) }
+  expect middle_of(crossed).2 > middle_of(stone_with_bar(80_000)).2 + 40
+  expect middle_of(Stone.new(), sun: 4).0 > middle_of(Stone.new(), sun: 0).0 + 40
+}
+
+fn shaded_rows(drops: Size, size: (Int, Int)) -> List<Text> {
+  text = drawn(stone_with_bar(drops), size, :no_color).text()
+  text.lines().filter(line => not line.is_blank()).map(line => "{line.trim_end()}")
+}
+
+test "without colors, water is drawn in shaded characters" {
+  indent = " ".repeat(20)
+  expect shaded_rows(80_000, (80, 22)) == [indent + "█".repeat(40), indent + "▀".repeat(40)]
+  expect shaded_rows(5000, (80, 22))[0] == indent + "▒".repeat(40)
+}
+
+test "on a wide frame the stone keeps its shape, in the middle" {
+  expect shaded_rows(80_000, (120, 22))[0] == " ".repeat(40) + "█".repeat(40)
+}
+
+test "a frame of any size can be drawn" {
+  size = (each(0, 1, 33, 250), each(0, 1, 70))
+  expect drawn(stone_with_bar(80_000), size, each(ColorSupport.all)).columns == size.0
+}
