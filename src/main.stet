@@ -10,7 +10,7 @@ import zone { Zone }
 import extra/term_ui as ui
 import ./phrase { Page }
 import ./studio { Studio }
-import ./view
+import ./view { Scene }
 
 // Writes the time in Korean, in water on stone, or else each PHRASE in turn. A phrase is made of
 // Korean syllables and spaces. The arrow keys change the sun and the breeze, and q quits.
@@ -22,11 +22,11 @@ Options is cli.Cli { phrases as "PHRASE" }
 const time_to_stop = 5s
 
 // Takes over the terminal, runs the view until it ends, and then puts the terminal back.
-fn run_on_screen(edit studio: Studio, local: Zone) -> ui.Ending {
+fn run_on_screen(edit scene: Scene, local: Zone) -> ui.Ending {
   (ending, received) = terminal.full_screen(time_to_stop, screen => with ScreenIo = screen.io() {
     palette = ScreenIo.palette()
     options = ui.Options { uses_mouse: false }
-    ui.run(edit studio, options, (edit draft, edit provider) => with ui.View = edit provider {
+    ui.run(edit scene, options, (edit draft, edit provider) => with ui.View = edit provider {
       view.show(edit draft, local.to_local(Clock.now()).time, palette)
     })
   })
@@ -54,8 +54,8 @@ fn main() -> u8 {
   }
 
   local = zone.local(system.time_zone()) catch e { return io.report(2, "waterbrush: {e}") }
-  var studio = Studio.new(pages)
-  ending = run_on_screen(edit studio, local) catch e {
+  var scene = Scene.new(Studio.new(pages))
+  ending = run_on_screen(edit scene, local) catch e {
     return io.report(1, "waterbrush: can't use the terminal: {e}")
   }
 

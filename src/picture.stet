@@ -1,7 +1,8 @@
 // Paints the stone on a frame of any size. Each character shows two pixels, one above the other.
 import colors { ColorSupport }
 import extra/tui { Color, Frame, Style }
-import ./stone { Stone }
+import ./sight { Sight }
+import ./stone
 import ./weather { Weather, max_level }
 
 data Rgb { red: F64, green: F64, blue: F64 }
@@ -17,12 +18,12 @@ data Look { darkness: F64 = 0.0, shine: F64 = 0.0 }
 // Where the stone is among the pixels. It's as large as fits, and bare paving fills the rest.
 data Viewport { left: F64, top: F64, cells_per_pixel: F64 }
 
-pub fn draw(edit frame: Frame, slab: Stone, weather: Weather, palette: ColorSupport) {
+pub fn draw(edit frame: Frame, sight: Sight, weather: Weather, palette: ColorSupport) {
   viewport = Viewport.new(frame.columns, 2 * frame.rows)
   for row in 0..frame.rows {
     for x in 0..frame.columns {
-      upper = viewport.look(slab, x, 2 * row)
-      lower = viewport.look(slab, x, 2 * row + 1)
+      upper = viewport.look(sight, x, 2 * row)
+      lower = viewport.look(sight, x, 2 * row + 1)
       if palette is :true_color | :ansi256 {
         color = pixel(upper, x, 2 * row, weather).shown_in(palette)
         background = pixel(lower, x, 2 * row + 1, weather).shown_in(palette)
@@ -44,28 +45,29 @@ fn Viewport.new(width: Size, height: Size) -> Viewport {
 }
 
 // Averages four spots in the pixel, so that a thin stroke can't fall between two pixels.
-fn Viewport.look(self, slab: Stone, x: Int, y: Int) -> Look {
+fn Viewport.look(self, sight: Sight, x: Int, y: Int) -> Look {
   (left, top) = (@left + F64(x) * @cells_per_pixel, @top + F64(y) * @cells_per_pixel)
   (near, far) = (0.25 * @cells_per_pixel, 0.75 * @cells_per_pixel)
-  upper = look_at(slab, left + near, top + near).toward(look_at(slab, left + far, top + near), 0.5)
-  lower = look_at(slab, left + near, top + far).toward(look_at(slab, left + far, top + far), 0.5)
+  upper =
+    look_at(sight, left + near, top + near).toward(look_at(sight, left + far, top + near), 0.5)
+  lower = look_at(sight, left + near, top + far).toward(look_at(sight, left + far, top + far), 0.5)
   upper.toward(lower, 0.5)
 }
 
 // Blends the four cells around a point, so that strokes stay smooth on a large terminal.
-fn look_at(slab: Stone, x: F64, y: F64) -> Look {
+fn look_at(sight: Sight, x: F64, y: F64) -> Look {
   (left, top) = ((x - 0.5).floor(), (y - 0.5).floor())
   (across, down) = (x - 0.5 - left, y - 0.5 - top)
   (column, row) = (left.to_int_clamped(-2, stone.width), top.to_int_clamped(-2, stone.height))
-  upper = look_of(slab, column, row).toward(look_of(slab, column + 1, row), across)
-  lower = look_of(slab, column, row + 1).toward(look_of(slab, column + 1, row + 1), across)
+  upper = look_of(sight, column, row).toward(look_of(sight, column + 1, row), across)
+  lower = look_of(sight, column, row + 1).toward(look_of(sight, column + 1, row + 1), across)
   upper.toward(lower, down)
 }
 
 // A little water darkens stone a good deal, and more darkens it only slowly.
-fn look_of(slab: Stone, x: Int, y: Int) -> Look {
+fn look_of(sight: Sight, x: Int, y: Int) -> Look {
   if not (0 <= x < stone.width and 0 <= y < stone.height) { return Look {} }
-  cell = slab.at(x, y)
+  cell = sight.at(x, y)
   if cell.water() == 0 { return Look {} }
   Look {
     darkness: 0.6 * saturation(cell.water(), 2500.0) + 0.4 * saturation(cell.water(), 25_000.0),

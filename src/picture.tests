@@ -1,4 +1,5 @@
 import ./pacing
+import ./stone { Stone }
 
 // Wet from column 40 to column 119, and from row 40 to row 45.
 fn stone_with_bar(drops: Size) -> Stone {
@@ -12,7 +13,7 @@ fn stone_with_bar(drops: Size) -> Stone {
 
 fn drawn(slab: Stone, size: (Int, Int), palette: ColorSupport, sun: Int = 2) -> Frame {
   var frame = Frame.new(size)
-  draw(edit frame, slab, Weather { sun }, palette)
+  draw(edit frame, Sight.of(slab), Weather { sun }, palette)
   frame
 }
 

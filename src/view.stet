@@ -5,18 +5,29 @@ import extra/term_ui as ui
 import extra/tui { Style }
 import ./brush { Brush }
 import ./picture
+import ./sight { Sight }
 import ./studio { Studio }
 import ./weather { Level, max_level }
 import ./writing { Writing }
 
 const gauge_width = 10
 
-pub fn show(edit studio: Studio, now: TimeOfDay, palette: ColorSupport) {
-  // If the terminal falls behind, ticks are skipped for the brush and the weather alike.
-  if ui.every("tick", weather.tick) { studio.tick(now) }
-  handle_keys(edit studio)
+pub type Scene { studio: Studio, sight: Sight }
 
-  ui.canvas((edit frame) => picture.draw(edit frame, studio.stone, studio.weather, palette))
+pub fn Scene.new(take studio: Studio) -> Scene { Scene { sight: Sight.of(studio.stone), studio } }
+
+fn Scene.tick(edit self, now: TimeOfDay) {
+  @studio.tick(now)
+  @sight.catch_up(@studio.stone)
+}
+
+pub fn show(edit scene: Scene, now: TimeOfDay, palette: ColorSupport) {
+  // If the terminal falls behind, ticks are skipped for the brush and the weather alike.
+  if ui.every("tick", weather.tick) { scene.tick(now) }
+  handle_keys(edit scene.studio)
+
+  studio = scene.studio
+  ui.canvas((edit frame) => picture.draw(edit frame, scene.sight, studio.weather, palette))
   ui.row(gap: 2, padding: (1, 0), () => {
     ui.label(studio.caption, style: Style { bold: true })
     if studio.writing is some(writing) {

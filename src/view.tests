@@ -2,19 +2,19 @@ import ./phrase
 
 const noon = TimeOfDay { hour: 12, minute: 0, second: 0, ms: 0 }
 
-type Window { studio: Studio, session: ui.Session }
+type Window { scene: Scene, session: ui.Session }
 
 fn Window.new(phrases: [Str], size: (Int, Int) = (80, 24)) -> Window {
   pages = phrases.flat_map(text => phrase.pages(text))
-  var window = Window { studio: Studio.new(pages), session: ui.Session.new(size) }
+  var window = Window { scene: Scene.new(Studio.new(pages)), session: ui.Session.new(size) }
   _ = window.text()
   window
 }
 
 fn Window.text(edit self) -> Text {
-  edit studio = @studio
+  edit scene = @scene
   frame = @session.render((edit provider) => with ui.View = edit provider {
-    show(edit studio, noon, :no_color)
+    show(edit scene, noon, :no_color)
   })
 
   frame.text()
