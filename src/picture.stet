@@ -1,6 +1,8 @@
 // Paints the stone on a frame of any size. Each character shows two pixels, one above the other.
 import colors { ColorSupport }
 import extra/tui { Color, Frame, Style }
+import ./geometry { Point, Rect }
+import ./petals { Petals }
 import ./sight { Sight }
 import ./stone
 import ./weather { Weather, max_level }
@@ -11,6 +13,10 @@ const stone_in_shade = Rgb { red: 150.0, green: 155.0, blue: 160.0 }
 const stone_in_sun = Rgb { red: 232.0, green: 216.0, blue: 184.0 }
 const soaked_stone = Rgb { red: 16.0, green: 24.0, blue: 34.0 }
 const reflected_sky = Rgb { red: 70.0, green: 128.0, blue: 180.0 }
+const petal_pink = Rgb { red: 250.0, green: 190.0, blue: 205.0 }
+
+// In the stone's cells.
+const petal_length = 4.4
 
 // How the water looks at a spot. Both go from 0 to 1.
 data Look { darkness: F64 = 0.0, shine: F64 = 0.0 }
@@ -18,16 +24,26 @@ data Look { darkness: F64 = 0.0, shine: F64 = 0.0 }
 // Where the stone is among the pixels. It's as large as fits, and bare paving fills the rest.
 data Viewport { left: F64, top: F64, cells_per_pixel: F64 }
 
-pub fn draw(edit frame: Frame, sight: Sight, weather: Weather, palette: ColorSupport) {
+pub fn draw(
+  edit frame: Frame,
+  sight: Sight,
+  petals: Petals,
+  weather: Weather,
+  palette: ColorSupport,
+) {
   viewport = Viewport.new(frame.columns, 2 * frame.rows)
+  screen = Rect { left: 0.0, top: 0.0, right: F64(frame.columns), bottom: F64(2 * frame.rows) }
+  centers = petals.places().map(percent => screen.place(percent))
   for row in 0..frame.rows {
     for x in 0..frame.columns {
       upper = viewport.look(sight, x, 2 * row)
       lower = viewport.look(sight, x, 2 * row + 1)
       if palette is :true_color | :ansi256 {
-        color = pixel(upper, x, 2 * row, weather).shown_in(palette)
-        background = pixel(lower, x, 2 * row + 1, weather).shown_in(palette)
-        frame.put(x, row, "▀", Style { color, background })
+        top = viewport.under_petals(pixel(upper, x, 2 * row, weather), centers, x, 2 * row)
+        bottom =
+          viewport.under_petals(pixel(lower, x, 2 * row + 1, weather), centers, x, 2 * row + 1)
+        style = Style { color: top.shown_in(palette), background: bottom.shown_in(palette) }
+        frame.put(x, row, "▀", style)
       } else {
         frame.put(x, row, shading(upper.darkness, lower.darkness), Style {})
       }
@@ -85,6 +101,19 @@ fn pixel(look: Look, x: Int, y: Int, weather: Weather) -> Rgb {
     .toward(soaked_stone, 0.06 * speckle)
     .toward(soaked_stone, look.darkness)
     .toward(reflected_sky, look.shine)
+}
+
+// A petal is a slanted oval with a soft edge. `centers` are in pixels.
+fn Viewport.under_petals(self, color: Rgb, centers: [Point], x: Int, y: Int) -> Rgb {
+  radius = petal_length / 2.0 / @cells_per_pixel
+  for center in centers {
+    (across, down) = (F64(x) + 0.5 - center.x, F64(y) + 0.5 - center.y)
+    if across.abs() > radius + 1.0 { continue }
+    cover = radius + 0.5 - across.hypot(1.5 * down + 0.5 * across)
+    if cover > 0.0 { return color.toward(petal_pink, min(cover, 1.0)) }
+  }
+
+  color
 }
 
 // Few of the 256 colors are near a stone's, so its shades come from their 24 grays.

@@ -13,7 +13,7 @@ fn stone_with_bar(drops: Size) -> Stone {
 
 fn drawn(slab: Stone, size: (Int, Int), palette: ColorSupport, sun: Int = 2) -> Frame {
   var frame = Frame.new(size)
-  draw(edit frame, Sight.of(slab), Weather { sun }, palette)
+  draw(edit frame, Sight.of(slab), Petals.new(), Weather { sun }, palette)
   frame
 }
 
@@ -53,6 +53,11 @@ test "without colors, water is drawn in shaded characters" {
 
 test "on a wide frame the stone keeps its shape, in the middle" {
   expect shaded_rows(80_000, (120, 22))[0] == " ".repeat(40) + "█".repeat(40)
+}
+
+test "petals are pink" {
+  runs = drawn(Stone.new(), (160, 44), :true_color).runs().flat_map(row => row)
+  expect runs.any(run => run.style.color == :rgb(250, 190, 205))
 }
 
 test "a frame of any size can be drawn" {

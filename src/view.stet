@@ -4,6 +4,7 @@ import time { TimeOfDay }
 import extra/term_ui as ui
 import extra/tui { Style }
 import ./brush { Brush }
+import ./petals { Petals }
 import ./picture
 import ./sight { Sight }
 import ./studio { Studio }
@@ -12,13 +13,14 @@ import ./writing { Writing }
 
 const gauge_width = 10
 
-pub type Scene { studio: Studio, sight: Sight }
+pub type Scene { studio: Studio, sight: Sight, petals: Petals = Petals.new() }
 
 pub fn Scene.new(take studio: Studio) -> Scene { Scene { sight: Sight.of(studio.stone), studio } }
 
 fn Scene.tick(edit self, now: TimeOfDay) {
   @studio.tick(now)
   @sight.catch_up(@studio.stone)
+  @petals.blow(@studio.weather.breeze)
 }
 
 pub fn show(edit scene: Scene, now: TimeOfDay, palette: ColorSupport) {
@@ -27,7 +29,9 @@ pub fn show(edit scene: Scene, now: TimeOfDay, palette: ColorSupport) {
   handle_keys(edit scene.studio)
 
   studio = scene.studio
-  ui.canvas((edit frame) => picture.draw(edit frame, scene.sight, studio.weather, palette))
+  ui.canvas(
+    (edit frame) => picture.draw(edit frame, scene.sight, scene.petals, studio.weather, palette)
+  )
   ui.row(gap: 2, padding: (1, 0), () => {
     ui.label(studio.caption, style: Style { bold: true })
     if studio.writing is some(writing) {
