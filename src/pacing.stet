@@ -87,6 +87,9 @@ fn Pace.safe_reserve(self, lengths: [Length]) -> Int {
 pub fn choose(lengths: [Length], reserve: Int, rate: Rate) -> Touch {
   require not lengths.is_empty()
 
+  // The brush is large enough for any stroke up to this depth.
+  claim result.depth() <= rush.depth()
+
   // If a rush could finish in time before this stroke, it still can after it.
   claim if min(reserve, rush.reserve()) >= fiercest_rate * time_to_rush(lengths) {
     min(reserve, result.reserve())
@@ -105,8 +108,8 @@ pub fn choose(lengths: [Length], reserve: Int, rate: Rate) -> Touch {
   rush
 }
 
-// The lightest touch at this pace that has the reserve, or the heaviest if none has.
+// The lightest touch at this pace that has the reserve, or else the wettest that's allowed.
 fn lightest(pace: Pace, reserve: Size) -> Touch {
   pressure = ((reserve + legible_depth) * pace.speed).ceil_div(flow)
-  Touch { pace, pressure: min(pressure, max_pressure) }
+  Touch { pace, pressure: min(pressure, max_pressure * pace.speed / Pace.rushing.speed) }
 }

@@ -7,8 +7,9 @@ import ./stone { Patch, Stone }
 import ./trail { Length, Mark }
 import ./weather { Rate, fiercest_rate }
 
-// Larger characters get a larger brush. It holds this many drops for each cell of a syllable.
-const capacity_per_cell = 26_000.0
+// Larger characters get a larger brush. It holds this many drops for each cell of a syllable,
+// which is enough for the longest stroke at its wettest.
+const capacity_per_cell = 40_000.0
 
 // What the brush has decided about a stroke. It dips, if it has to, then moves there, then draws.
 pub data Plan { touch: Touch, steps: List<List<Mark>>, dip_ticks: Size, lift_ticks: Size }

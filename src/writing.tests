@@ -83,29 +83,49 @@ test "any page is whole in any changing weather" (
   expect is_legible(page, write(page, tick => spells[tick / 60 % spells.size]).stone)
 }
 
-// The syllable that takes longest to rush through, at the size that a full page has.
-fn hardest_syllable() -> Char {
-  rect = layout_of("가".repeat(10)).squares[0].rect
-  chars =
-    List.filled_by(11_172, index => Char.of(u32(0xAC00 + index)) else panic("not a character"))
-  hardest = chars.max_by(char => {
-    syllable = hangul.split(char) else panic("not a syllable")
+fn all_syllables() -> List<hangul.Syllable> {
+  List.filled_by(11_172, index => {
+    char = Char.of(u32(0xAC00 + index)) else panic("not a character")
+    hangul.split(char) else panic("not a syllable")
+  })
+}
+
+// The syllable that takes longest to rush through, at the size that a page of `count` has.
+fn hardest_syllable(count: Size) -> Char {
+  rect = layout_of("가".repeat(count)).squares[0].rect
+  hardest = all_syllables().max_by(syllable => {
     pacing.rush_ticks(block.strokes(syllable, rect).map(stroke => trail.step_count(stroke)))
   })
 
-  hardest else panic("there are syllables")
+  (hardest else panic("there are syllables")).symbol()
 }
 
 test "the hardest pages of each length are whole in the fiercest weather" {
   set_time_limit(120s)
-  hardest = "{hardest_syllable()}"
-  for count in 1..=10 {
-    // 아 and 그 have the longest strokes, and the first stroke of a page is the wettest.
-    for first in [hardest[..], "아", "그"] {
-      page = layout_of(first + hardest.repeat(count - 1))
-      expect is_legible(page, write(page, _ => fiercest).stone)
-    }
+  count = each(1..=10)
+  hardest = "{hardest_syllable(count)}"
+
+  // 아 and 그 have long strokes, and the first stroke of a page is the wettest.
+  for first in [hardest[..], "아", "그"] {
+    page = layout_of(first + hardest.repeat(count - 1))
+    expect is_legible(page, write(page, _ => fiercest).stone)
   }
+}
+
+test "one dip is enough for the wettest stroke of any syllable, at the least and greatest size" {
+  set_time_limit(120s)
+  page = layout_of(each("가나 다라마", "가"))
+  brush = Writing.new(page, fiercest_rate).brush
+  var most = 0
+  for syllable in all_syllables() {
+    strokes = block.strokes(syllable, page.squares[0].rect)
+    stroke = strokes.max_by(one => F64(trail.step_count(one)) * one.radius) else panic("no strokes")
+    plan = plan_stroke(stroke, trail.step_count(stroke), pacing.rush, page.patch, brush)
+    most = max(most, plan.steps.sum(marks => marks.sum(mark => mark.drops(pacing.rush.depth()))))
+  }
+
+  // The tenth to spare is for other sizes, and for how a stroke falls on the cells.
+  expect most <= brush.capacity * 9 / 10
 }
 
 test "the brush dips when it needs to, and more often when it writes heavily" {
