@@ -38,13 +38,13 @@ pub fn Touch.reserve(self) -> Int { @depth() - legible_depth }
 // The last resort.
 pub const rush = Touch { pace: :rushing, pressure: max_pressure }
 
-// The brush writes so that the whole phrase will last for 11 s, and hurries if it would last for
+// The brush writes so that the whole phrase will last for 15 s, and hurries if it would last for
 // less than 6 s.
-const wanted_viewing_ticks = 275
+const wanted_viewing_ticks = 375
 const least_viewing_ticks = 150
 
 // The brush would rather go faster than flood the stone with a greater reserve than this.
-const ample_reserve = 125_000
+const ample_reserve = 105_000
 const usual_strokes_per_dip = 8
 
 // The longest that a stroke of this many steps can take, which is with a dip before it.

@@ -17,7 +17,7 @@ test "a slower or heavier stroke leaves more water" (pressure: Pressure) {
 
 test "the brush takes its time in fair weather, and goes faster in fierce" {
   expect first_touch(40, fair).pace == :slow
-  expect first_touch(40, fiercest_rate).pace == :steady
+  expect first_touch(40, fiercest_rate).pace == :brisk
 }
 
 test "it writes more heavily in drier weather, and when more is left to write" {

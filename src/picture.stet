@@ -97,10 +97,11 @@ fn saturation(drops: Int, half: F64) -> F64 { F64(drops) / (F64(drops) + half) }
 fn pixel(look: Look, x: Int, y: Int, weather: Weather) -> Rgb {
   lit = stone_in_shade.toward(stone_in_sun, F64(weather.sun) / F64(max_level))
   speckle = F64(stone.grain(x, y) + stone.grain((x + y) / 5, y / 2)) / 510.0
-  lit
-    .toward(soaked_stone, 0.06 * speckle)
-    .toward(soaked_stone, look.darkness)
-    .toward(reflected_sky, look.shine)
+  dry = lit.toward(soaked_stone, 0.06 * speckle)
+
+  // The eye takes a stroke that straddles two pixels for a paler one, so it's darkened a little.
+  darkness = look.darkness * (1.3 - 0.3 * look.darkness)
+  dry.toward(soaked_stone, darkness).toward(reflected_sky, look.shine)
 }
 
 // A petal is a slanted oval with a soft edge. `centers` are in pixels.

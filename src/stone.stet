@@ -17,7 +17,7 @@ pub data Cell { film: Size = 0, pool: Size = 0 }
 pub fn Cell.water(self) -> Int { @film + @pool }
 
 // A pool stands up in the air, so it dries this many times as fast as a film.
-const pool_exposure = 3
+const pool_exposure = 5
 
 pub type Stone { cells: List<Cell> } where cells.size == width * height
 
@@ -82,7 +82,7 @@ fn Stone.loss(self, x: Column, y: Row, weather: Weather) -> Int {
 
   if @is_beside_dry_stone(x, y) { return weather.rate() }
   in_the_lee = weather.rate() - weather.breeze_rate() * x / (2 * width)
-  in_the_lee * (236 - grain(x / 2, y / 2) / 8) / 256
+  in_the_lee * (246 - grain(x / 2, y / 2) / 12) / 256
 }
 
 fn Stone.is_beside_dry_stone(self, x: Column, y: Row) -> Bool {

@@ -39,7 +39,7 @@ fn Window.wait_for(edit self, wanted: Str) -> Text {
 test "the brush dips, writes each letter in turn, and waits" {
   var window = Window.new(["물"], (60, 8))
   expect window.wait_for("물  dipping").contains("brush ░░░░░░░░░░")
-  expect window.wait_for("writing ㅁ, slow and light").contains("brush ██████████")
+  expect window.wait_for("writing ㅁ, slow and firm").contains("brush ██████████")
   _ = window.wait_for("writing ㅜ")
   _ = window.wait_for("writing ㄹ")
   expect window.wait_for("물  waiting for the stone to dry").contains("▓")
