@@ -14,8 +14,9 @@ pub type Studio {
   pub readonly writing: Writing? = none,
   // The page that's being written, or else the last one that was.
   pub readonly caption: Text = "",
-  // The pages of the supplied phrases, which are written in turn, round and round.
-  pub readonly pages: List<Page>,
+  // The pages of the supplied phrases, which are written in turn, round and round. They're frozen
+  // because the screen's event loop copies the studio at every tick.
+  pub readonly pages: Frozen<List<Page>>,
   pub readonly tells_time: Bool,
   next_page: Size = 0,
   half: Half = :upper,
@@ -24,7 +25,7 @@ pub type Studio {
 
 // With no pages, it tells the time.
 pub fn Studio.new(take pages: List<Page>) -> Studio {
-  Studio { stone: Stone.new(), tells_time: pages.is_empty(), pages }
+  Studio { stone: Stone.new(), tells_time: pages.is_empty(), pages: Frozen.of(pages) }
 }
 
 // Changes between the time and the supplied phrases, from the next page on.
