@@ -139,3 +139,33 @@ test "the first strokes, which have to last longest, are the wettest" {
   touches = write(layout_of("열한 시 오십구 분"), _ => Weather {}).touches
   expect touches[0].depth() > 2 * touches[touches.size - 1].depth()
 }
+
+fn passes_near(stroke: Stroke, point: geometry.Point) -> Bool {
+  any index in 1..stroke.path.size {
+    any part in 0..=60 {
+      on_path = stroke.path[index - 1].toward(stroke.path[index], F64(part) / 60.0)
+      on_path.distance_to(point) < 1.5 * stroke.radius + 1.0
+    }
+  }
+}
+
+test "water reaches the stone one stroke at a time, in the order of the letters" {
+  var writing = Writing.new(layout_of("한 괘 닭"), fiercest_rate), slab = Stone.new()
+  var wetted = List<Size>()
+  while not writing.is_whole() {
+    (before, current) = (copy slab, writing.finished)
+    writing.tick(edit slab, fiercest_rate)
+    for y in 0..stone.height {
+      for x in 0..stone.width {
+        if slab.at(x, y) == before.at(x, y) { continue }
+        center = geometry.Point { x: F64(x) + 0.5, y: F64(y) + 0.5 }
+        expect passes_near(writing.strokes[current], center)
+        if wetted.last() != current { wetted.push(current) }
+      }
+    }
+  }
+
+  expect wetted == List.filled_by(20, index => index)
+  expect wetted.map(index => "{writing.strokes[index].letter.symbol()}").join("")
+    == "ㅎㅎㅎㅏㅏㄴ" + "ㄱㅗㅗㅐㅐㅐ" + "ㄷㄷㅏㅏㄹㄹㄹㄱ"
+}
