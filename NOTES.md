@@ -13,3 +13,19 @@
 4. The brush never lays down more water than it holds.
 5. A new phrase waits until its patch of stone is dry.
 6. A phrase is whole before any stroke of it dries, whatever I do to the sun and the breeze.
+
+## Other rules
+- The time is the one at which the brush begins, on a 12-hour clock with no word for morning or
+  afternoon. On the hour it says 정각, and at half past, 반.
+- The time and the phrases are written again and again, each time as soon as their patch is dry.
+- A page's patch is the rectangle around it. A line of four or five syllables needs only half of the
+  stone, and pages take the upper and lower halves in turn, so one can begin while another dries.
+- Lines break at spaces. A word of more than five syllables is cut into nearly equal pieces.
+- In steady weather, the brush aims for a phrase to stay whole for 15 seconds. If the weather turns
+  fierce as it writes, the phrase may be whole only for a moment.
+- The sun and the breeze each go from 0 to 4, and start at 2 and 1. The stone dries even at 0.
+- ㅈ has two strokes and ㅊ three, as they do in handwriting.
+- Resizing the terminal doesn't disturb the water. If the terminal is slow, or the program is
+  suspended, the brush and the drying are held up alike.
+- With a Korean keyboard on, ㅅ and ㅂ do what t and q do.
+- A phrase that's refused, or an unknown time zone, ends the program with 2 before it draws anything.
