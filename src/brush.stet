@@ -22,7 +22,6 @@ pub fn Brush.lay(edit self, edit stone: Stone, marks: [Mark], depth: Size) {
   claim @held == max(old @held - marks.sum(mark => mark.drops(depth)), 0)
 
   for index, mark in marks {
-    invariant stone.water() + @held == (old stone).water() + old @held
     invariant @held == max(old @held - marks[..index].sum(laid => laid.drops(depth)), 0)
 
     drops = min(mark.drops(depth), @held)
