@@ -81,8 +81,10 @@ fn check_tick(edit studio: Studio) {
   begun = if patch is none { studio.writing?.patch } else { none }
   for y in 0..stone.height {
     for x in 0..stone.width {
-      if studio.stone.at(x, y).water() > before.at(x, y).water() { expect holds(patch, x, y) }
-      if holds(begun, x, y) { expect studio.stone.at(x, y).water() == 0 }
+      cell = studio.stone.at(x, y)
+      if cell.film == 0 and cell.pool == 0 { continue }
+      if cell.water() > before.at(x, y).water() { expect holds(patch, x, y) }
+      expect not holds(begun, x, y)
     }
   }
 }
