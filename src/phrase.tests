@@ -16,6 +16,13 @@ test broken {
   "\u{1112}\u{1161}\u{11AB}"            => "한"
 }
 
+test "a line holds five syllables, however many spaces stand between them" {
+  expect broken("새해 복 많이 받으세요") == "새해 복 많이/받으세요"
+  expect broken("봄 비 눈 꽃 달 별 산 강 숲 길") == "봄 비 눈 꽃 달/별 산 강 숲 길"
+  expect broken("봄 비 눈 꽃 달 별 산 강 숲 길 끝") == "봄 비 눈 꽃 달/별 산 강 숲 길|끝"
+  expect broken("사랑해 고마워 행복해") == "사랑해/고마워|행복해"
+}
+
 test "anything but syllables and spaces is refused" {
   expect pages("") fails Problem.blank
   expect pages("  ") fails Problem.blank
