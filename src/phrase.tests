@@ -35,3 +35,54 @@ test "the pages have the phrase's syllables, in order" (first: Word, rest: List<
   text = words.map(word => word.map(syllable => "{syllable.symbol()}").join("")).join(" ")
   expect pages(text).flat_map(page => page.syllables()) == words.flat_map(word => word)
 }
+
+// Every way to put spaces among this many syllables.
+fn spacings(count: Size) -> List<Text> {
+  List.filled_by(1 << (count - 1), spaces => {
+    var text = ""
+    for index, char in "가나다라마바사아자차카타파".char_list()[..count] {
+      text.push_char(char)
+      if (spaces >> index) & 1 == 1 { text.add(" ") }
+    }
+
+    text
+  })
+}
+
+fn words_of(page: Page) -> List<Word> { page.lines.flat_map(line => line) }
+
+// Whether some space leaves five syllables at most on each side.
+fn fits_two_lines(words: [Word]) -> Bool {
+  any cut in 0..=words.size {
+    words[..cut].sum(word => word.size) <= 5 and words[cut..].sum(word => word.size) <= 5
+  }
+}
+
+test "however a phrase is spaced, each part takes as many words as two lines hold" {
+  for text in spacings(each(1..=13)) {
+    parts = pages(text)
+    expect parts.map(page => page.text()).join("").replace(" ", "") == text.replace(" ", "")
+    if fits_two_lines(read_words(text)) { expect parts.size == 1 }
+    for index, page in parts {
+      expect page.lines.all(line => line.sum(word => word.size) <= 5)
+      if parts.get(index + 1) is some(next) {
+        expect not fits_two_lines(words_of(page) + [words_of(next)[0]])
+      }
+    }
+  }
+}
+
+test "however a phrase is spaced, its lines break where they can be largest" {
+  for page in spacings(each(1..=10)).flat_map(text => pages(text)) {
+    (words, count) = (words_of(page), page.syllables().size)
+    expect (page.lines.size == 1) == (count < 5 or (count == 5 and words.size <= 2))
+    [first, second] = page.lines else continue
+    chosen = max(width(first), width(second))
+    for cut in 1..words.size {
+      other = max(width(words[..cut]), width(words[cut..]))
+
+      // In a tie, the first line is the longer.
+      expect chosen < other or (chosen == other and cut <= first.size)
+    }
+  }
+}
