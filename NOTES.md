@@ -1,10 +1,7 @@
 # Notes
 
 ## Open questions
-- The spec doesn't say how long a phrase can be, and the stone is only so large. A phrase that
-  doesn't fit is written in parts, and it's each part that is whole before it dries.
-- The spec speaks only of Korean syllables. A phrase with anything else in it but spaces, such as a
-  digit, a full stop or a lone letter, is refused, and nothing is silently left out.
+None.
 
 ## Rules that must always hold
 1. Each syllable is split into exactly its own letters.
@@ -12,7 +9,10 @@
 3. The brush dips only between strokes.
 4. The brush never lays down more water than it holds.
 5. A new phrase waits until its patch of stone is dry.
-6. A phrase is whole before any stroke of it dries, whatever I do to the sun and the breeze.
+6. A phrase that fits on two lines of five syllables is on the stone all at once, and is whole before
+   any stroke of it dries, whatever I do to the sun and the breeze. So is each part of a longer one.
+7. However a phrase is broken into lines and parts, every syllable of it is written once, in order,
+   and inside the stone.
 
 ## Other rules
 - The time is the one at which the brush begins, on a 12-hour clock with no word for morning or
@@ -20,7 +20,10 @@
 - The time and the phrases are written again and again, each time as soon as their patch is dry.
 - A page's patch is the rectangle around it. A line of four or five syllables needs only half of the
   stone, and pages take the upper and lower halves in turn, so one can begin while another dries.
-- Lines break at spaces. A word of more than five syllables is cut into nearly equal pieces.
+- Lines break at spaces. A word of more than five syllables is cut into nearly equal pieces, which
+  then count as words, whatever stands beside them.
+- A phrase or a part takes one line if it has up to four syllables, or five with at most one space.
+  Otherwise it takes two, broken where the wider is narrowest, and in a tie the first is the longer.
 - In steady weather, the brush aims for a phrase to stay whole for 15 seconds. If the weather turns
   fierce as it writes, the phrase may be whole only for a moment.
 - The sun and the breeze each go from 0 to 4, and start at 2 and 1. The stone dries even at 0.

@@ -6,17 +6,21 @@ import ./hangul { Syllable }
 pub const syllable_width = 10
 pub const space_width = 3
 
-// Five syllables and a space. With any more, they'd be too small to read on 80 columns.
+// What a line holds, however many spaces it has. More would be too small to read on 80 columns.
 const max_syllables = 5
-pub const max_line_width = max_syllables * syllable_width + space_width
+
+// A page that's wider than five syllables and a space takes two lines, even if it would fit on one.
+const max_lone_line_width = max_syllables * syllable_width + space_width
 
 pub type Word = List<Syllable> where not it.is_empty()
-pub type Line = List<Word> where not it.is_empty() and width(it) <= max_line_width
+pub type Line = List<Word> where not it.is_empty() and fits_on_a_line(it)
 
 // What the stone shows at once: a whole phrase, or a part of a long one.
 pub data Page { lines: List<Line> } where 1 <= lines.size <= 2
 
 pub type Problem = blank | not_a_syllable(Char)
+
+fn fits_on_a_line(words: [Word]) -> Bool { words.sum(word => word.size) <= max_syllables }
 
 pub fn width(words: [Word]) -> Int {
   words.sum(word => word.size * syllable_width) + (words.size - 1) * space_width
@@ -48,7 +52,7 @@ pub fn pages(text: Str) -> List<Page> {
   var lines = List<Line>()
   for word in read_words(text) {
     for piece in pieces(word) {
-      if edit lines.last() is some(line) and width(line + [piece]) <= max_line_width {
+      if edit lines.last() is some(line) and fits_on_a_line(line + [piece]) {
         line.push(piece)
       } else {
         lines.push([piece])
@@ -67,12 +71,14 @@ fn pieces(word: Word) -> List<Word> {
   })
 }
 
-// Moves the break between two lines to where the wider is narrowest, so that they can be larger.
+// Puts the break between two lines where the wider is narrowest, so that they can be larger. That
+// never overfills one, since any line that fits is narrower than six syllables and a space.
 fn balanced(lines: [Line]) -> Page {
-  [first, second] = lines else return Page { lines: copy lines }
-  words = first + second
-  var best = first.size
-  for cut in reverse 1..first.size {
+  words = lines.flat_map(line => line)
+  if width(words) <= max_lone_line_width { return Page { lines: [words] } }
+
+  var best = lines[0].size
+  for cut in reverse 1..lines[0].size {
     if widest(words, cut) < widest(words, best) { best = cut }
   }
 

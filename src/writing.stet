@@ -11,6 +11,9 @@ import ./weather { Rate, fiercest_rate }
 // which is enough for the longest stroke at its wettest.
 const capacity_per_cell = 40_000.0
 
+// A stroke's rim doesn't shrink with its syllable, so smaller syllables than this share its brush.
+const least_side = 27.0
+
 // What the brush has decided about a stroke. It dips, if it has to, then moves there, then draws.
 pub data Plan { touch: Touch, steps: List<List<Mark>>, dip_ticks: Size, lift_ticks: Size }
 
@@ -57,7 +60,8 @@ pub fn Writing.new(page: Layout, rate: Rate) -> Writing {
     panic("a page has at least one stroke, and few enough to rush through")
   }
 
-  capacity = (capacity_per_cell * page.squares[0].rect.width().powi(2)).to_int()
+  side = max(page.squares[0].rect.width(), least_side)
+  capacity = (capacity_per_cell * side.powi(2)).to_int()
   brush = Brush.new(capacity else panic("a layout is finite"))
   touch = pacing.choose(lengths, reserve, rate)
   plan = plan_stroke(strokes[0], lengths[0], touch, page.patch, brush)

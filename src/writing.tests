@@ -70,17 +70,38 @@ test "a phrase is whole even if the weather turns as fierce as it can" {
   expect is_legible(page, write(page, tick => if tick < turn { mildest } else { fiercest }).stone)
 }
 
+test "ten syllables with spaces are whole if the weather turns fierce after the first stroke" {
+  page = layout_of("봄 비 눈 꽃 달 별 산 강 숲 길")
+  var writing = Writing.new(page, mildest.rate()), stone = Stone.new()
+  while not writing.is_whole() {
+    now = if writing.finished == 0 { mildest } else { fiercest }
+    stone.dry(now)
+    writing.tick(edit stone, now.rate())
+  }
+
+  expect page.squares.size == 10 and is_legible(page, stone)
+}
+
 type TenSyllables = List<hangul.Syllable> where 1 <= it.size <= 10
 
 test "any page is whole in any changing weather" (
   syllables: TenSyllables,
+  has_space: [Bool; 10],
   first: Weather,
   later: List<Weather>,
 ) {
   set_time_limit(120s)
-  page = layout_of(syllables.map(syllable => "{syllable.symbol()}").join(""))
+  var text = ""
+  for index, syllable in syllables {
+    text.push_char(syllable.symbol())
+    if has_space[index] { text.add(" ") }
+  }
+
   spells = [first] + later
-  expect is_legible(page, write(page, tick => spells[tick / 60 % spells.size]).stone)
+  for part in phrase.pages(text) {
+    page = layout.arrange(part, :upper)
+    expect is_legible(page, write(page, tick => spells[tick / 60 % spells.size]).stone)
+  }
 }
 
 fn all_syllables() -> List<hangul.Syllable> {
@@ -107,14 +128,16 @@ test "the hardest pages of each length are whole in the fiercest weather" {
 
   // 아 and 그 have long strokes, and the first stroke of a page is the wettest.
   for first in [hardest[..], "아", "그"] {
-    page = layout_of(first + hardest.repeat(count - 1))
-    expect is_legible(page, write(page, _ => fiercest).stone)
+    for space in ["", " "] {
+      page = layout_of(first + "{space}{hardest}".repeat(count - 1))
+      expect page.squares.size == count and is_legible(page, write(page, _ => fiercest).stone)
+    }
   }
 }
 
 test "one dip is enough for the wettest stroke of any syllable, at the least and greatest size" {
   set_time_limit(120s)
-  page = layout_of(each("가나 다라마", "가"))
+  page = layout_of(each("가 나 다 라 마 바 사 아 자 차", "가나 다라마", "가"))
   brush = Writing.new(page, fiercest_rate).brush
   var most = 0
   for syllable in all_syllables() {

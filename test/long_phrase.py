@@ -20,7 +20,7 @@ def read_some():
 
 
 try:
-    for wanted in ["이 나 이 나 이 나 이 나", "writing ㅇ", "writing ㅣ", "writing ㄴ"]:
+    for wanted in ["이 나 이 나 이 나 이 나 이 나", "writing ㅇ", "writing ㅣ", "writing ㄴ"]:
         seen = b""
         while wanted.encode() not in seen:
             assert child.poll() is None, "it ended early"
