@@ -20,12 +20,16 @@ pub data Layout { patch: Patch, squares: List<Square> }
 const max_pitch = 72.0
 const margin = 0.045
 
+// The fewest cells from one line to the next. Any closer, they'd run together on 80 by 24.
+const min_line_pitch = 30.0
+
 pub fn arrange(page: Page, half: Half) -> Layout {
   (stone_width, stone_height) = (F64(stone.width), F64(stone.height))
   widest = page.lines.map(line => phrase.width(line)).max() else panic("a page has a line")
   line_count = F64(page.lines.size)
   pitch = min(max_pitch, min(stone_width / in_syllables(widest), stone_height / line_count))
-  height = pitch * line_count
+  line_pitch = max(pitch, min_line_pitch)
+  height = line_pitch * line_count
   middle = match half {
     _ if height > stone_height / 2.0 => stone_height / 2.0
     :upper => stone_height / 2.0 - height / 2.0
@@ -35,10 +39,11 @@ pub fn arrange(page: Page, half: Half) -> Layout {
   top = middle - height / 2.0
   var squares = List<Square>()
   for row, line in page.lines {
+    line_top = top + line_pitch * F64(row) + (line_pitch - pitch) / 2.0
     var left = (stone_width - pitch * in_syllables(phrase.width(line))) / 2.0
     for word in line {
       for syllable in word {
-        squares.push(Square { syllable, rect: square_at(left, top + pitch * F64(row), pitch) })
+        squares.push(Square { syllable, rect: square_at(left, line_top, pitch) })
         left += pitch
       }
 

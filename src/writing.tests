@@ -82,6 +82,28 @@ test "ten syllables with spaces are whole if the weather turns fierce after the 
   expect page.squares.size == 10 and is_legible(page, stone)
 }
 
+fn is_within(reach: F64, rect: geometry.Rect, point: geometry.Point) -> Bool {
+  rect.left - reach < point.x < rect.right + reach
+    and rect.top - reach < point.y < rect.bottom + reach
+}
+
+test "ten syllables with spaces don't touch, and none is cut off" {
+  page = layout_of("봄 비 눈 꽃 달 별 산 강 숲 길")
+  steady = each(mildest, Weather {}, fiercest)
+  slab = write(page, _ => steady).stone
+  patch = page.patch
+  for y in 0..stone.height {
+    for x in 0..stone.width {
+      if slab.at(x, y).water() == 0 { continue }
+
+      // Four cells are two pixels on a terminal of 80 by 24.
+      center = geometry.Point { x: F64(x) + 0.5, y: F64(y) + 0.5 }
+      expect page.squares.count(square => is_within(4.0, square.rect, center)) == 1
+      expect patch.left < x < patch.right and patch.top < y < patch.bottom
+    }
+  }
+}
+
 type TenSyllables = List<hangul.Syllable> where 1 <= it.size <= 10
 
 test "any page is whole in any changing weather" (
