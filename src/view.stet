@@ -36,8 +36,7 @@ pub fn show(edit scene: Scene, now: TimeOfDay, palette: ColorSupport) {
     ui.label(studio.caption, style: Style { bold: true })
     if studio.writing is some(writing) {
       ui.label(activity(writing))
-      ui.spacer()
-      ui.label("brush {gauge(writing.brush)}")
+      ui.label("brush {gauge(writing.brush)}", align: :right, width: :fill)
     } else {
       ui.label("waiting for the stone to dry")
     }

@@ -45,6 +45,26 @@ test "the brush dips, writes each letter in turn, and waits" {
   expect window.wait_for("물  waiting for the stone to dry").contains("▓")
 }
 
+test "on 80 columns the caption has the whole phrase, beside all that the brush is doing" {
+  text =
+    each("새해 복 많이 받으세요", "봄 비 눈 꽃 달 별 산 강 숲 길", "뷁 뷁 뷁 뷁 뷁 뷁 뷁 뷁 뷁 뷁")
+  var window = Window.new([text])
+  level = each(0, max_level)
+  window.scene.studio.weather = weather.Weather { sun: level, breeze: level }
+  window.scene.tick(noon)
+  var seen = Set<Text>()
+  while window.scene.studio.writing is some(writing) {
+    (doing, held) = (activity(writing), gauge(writing.brush))
+    if seen.add(doing) {
+      status = window.text().lines()[22]
+      expect status.starts_with(" {text}  {doing} ")
+      expect status.contains(" brush {held}")
+    }
+
+    window.scene.tick(noon)
+  }
+}
+
 test "the arrows change the sun and the breeze, as far as they go" {
   var window = Window.new([])
   expect window.text().contains("sun ●●○○   ←→ breeze ●○○○   q quit")
