@@ -1,4 +1,8 @@
+import ./block { Stroke }
+import ./geometry { Point }
+import ./layout { Half }
 import ./phrase
+import ./stone
 
 const noon = TimeOfDay { hour: 12, minute: 0, second: 0, ms: 0 }
 
@@ -11,14 +15,14 @@ fn Window.new(phrases: [Str], size: (Int, Int) = (80, 24)) -> Window {
   window
 }
 
-fn Window.text(edit self) -> Text {
+fn Window.frame(edit self, palette: ColorSupport) -> tui.Frame {
   edit scene = @scene
-  frame = @session.render((edit provider) => with ui.View = edit provider {
-    show(edit scene, noon, :no_color)
+  @session.render((edit provider) => with ui.View = edit provider {
+    show(edit scene, noon, palette)
   })
-
-  frame.text()
 }
+
+fn Window.text(edit self) -> Text { @frame(:no_color).text() }
 
 fn Window.after_keys(edit self, keys: Str) -> Text {
   @session.send_keys(keys)
@@ -94,4 +98,95 @@ test "the writing carries on through a resize" {
   _ = window.text()
   window.session.resize((60, 8))
   expect window.text().contains("writing ㅜ") and window.text().contains("▓")
+}
+
+// Writes the next page without drawing it, and stops at the tick when it's whole.
+fn Window.write_page(edit self) {
+  while @scene.studio.writing is none { @scene.tick(noon) }
+  while @scene.studio.writing is not none { @scene.tick(noon) }
+
+  // A petal could hide a stroke.
+  while @scene.petals.places().any(petal => -3.0 < petal.x < 103.0) { @scene.petals.blow(4) }
+}
+
+// How dark each pixel of the picture is, row by row, from 0 for bare stone to 1 for black.
+fn Window.pixels(edit self, palette: ColorSupport) -> List<List<F64>> {
+  frame = @frame(palette)
+  lines = frame.runs()[..frame.rows - 2]
+  var rows = List<List<F64>>()
+  for line in lines {
+    halves = line.flat_map(run => run.text.char_list().map(char => halves_of(char, run.style)))
+    rows.push(halves.map(half => half.0))
+    rows.push(halves.map(half => half.1))
+  }
+
+  for edit row in rows { row.grow_to(frame.columns, 1.0) }
+  bare = rows[0][0]
+  rows.map(row => row.map(light => 1.0 - light / bare))
+}
+
+// How much light comes from the upper and the lower half of a character.
+fn halves_of(char: Char, style: Style) -> (F64, F64) {
+  if style.color is :rgb(_, upper, _) and style.background is :rgb(_, lower, _) {
+    return (F64(upper), F64(lower))
+  }
+
+  match char {
+    '▀' => (0.0, 1.0)
+    '▄' => (1.0, 0.0)
+    else => {
+      shade = [' ', '░', '▒', '▓', '█'].find(char) else panic("{char} isn't a shade")
+      (1.0 - F64(shade) / 4.0, 1.0 - F64(shade) / 4.0)
+    }
+  }
+}
+
+// The column and the row of the pixel that shows a point of the stone.
+fn pixel_at(pixels: [List<F64>], point: Point) -> (Int, Int) {
+  (width, height) = (F64(pixels[0].size), F64(pixels.size))
+  scale = min(width / F64(stone.width), height / F64(stone.height))
+  x = width / 2.0 + (point.x - F64(stone.width) / 2.0) * scale
+  y = height / 2.0 + (point.y - F64(stone.height) / 2.0) * scale
+  (x.to_int_clamped(), y.to_int_clamped())
+}
+
+// Whether, going down through two level strokes, you meet dark, then plainly lighter, then dark.
+fn are_seen_as_two(pixels: [List<F64>], upper: Stroke, lower: Stroke) -> Bool {
+  (left, top) = pixel_at(pixels, upper.path[0])
+  (right, bottom) = (pixel_at(pixels, upper.path[1]).0, pixel_at(pixels, lower.path[0]).1)
+  any x in left..=right {
+    any between in top + 1..bottom {
+      dark = pixels[between][x] + 0.3
+      pixels[top - 1..between].any(row => row[x] > dark)
+        and pixels[between + 1..=bottom + 1].any(row => row[x] > dark)
+    }
+  }
+}
+
+// The syllables of the page that's on the screen in which two short strokes look like one.
+fn Window.blurred(edit self, palette: ColorSupport, half: Half = :upper) -> Text {
+  pixels = @pixels(palette)
+  var found = ""
+  for square in layout.arrange(@scene.studio.pages[0], half).squares {
+    bars = square.strokes().filter(stroke => stroke.letter is :upright(_) and not stroke.is_sweep)
+    [upper, lower] = bars else continue
+    if not are_seen_as_two(pixels, upper, lower) { found.push_char(square.syllable.symbol()) }
+  }
+
+  found
+}
+
+test "on 80 by 24 the short strokes of 녕 are two, on either half of the stone" {
+  palette = each(ColorSupport.true_color, :no_color)
+  var window = Window.new(["안녕하세요"])
+  for half in [Half.upper, :lower] {
+    window.write_page()
+    expect window.blurred(palette, half) == ""
+  }
+}
+
+test "on 80 by 24 the short strokes of 양, 념, 겨, 향 and 경 are two" {
+  var window = Window.new(["양념 겨울향 경력"])
+  window.write_page()
+  expect window.blurred(each(ColorSupport.true_color, :no_color)) == ""
 }
