@@ -1,5 +1,6 @@
 import ./block { Stroke }
 import ./geometry { Point }
+import ./hangul { Final, Initial, Medial, Syllable }
 import ./layout { Half }
 import ./phrase
 import ./stone
@@ -189,4 +190,55 @@ test "on 80 by 24 the short strokes of 양, 념, 겨, 향 and 경 are two" {
   var window = Window.new(["양념 겨울향 경력"])
   window.write_page()
   expect window.blurred(each(ColorSupport.true_color, :no_color)) == ""
+}
+
+fn Window.expect_none_blurred(edit self, size: (Int, Int)) {
+  @session.resize(size)
+  for palette in [ColorSupport.true_color, :no_color] { expect @blurred(palette) == "" }
+}
+
+test "every syllable with ㅑ or ㅕ shows two short strokes, on the most crowded line" {
+  set_time_limit(120s)
+  final = each(Final.all)
+  syllables = [Medial.ya, :yeo].flat_map(medial => {
+    Initial.all.map(initial => "{Syllable { initial, medial, final }.symbol()}")
+  })
+
+  for first in [0, 10, 20, syllables.size - 10] {
+    var window = Window.new([syllables[first..first + 10].join(" ")])
+    window.write_page()
+
+    // Just above 80 by 24, the pixels are hardly finer, and they cut across the stone's cells.
+    for size in [(80, 24), (83, 25), (84, 26)] { window.expect_none_blurred(size) }
+  }
+}
+
+data Drawn { initial: Initial, is_ya: Bool, final: Final, has_space: Bool }
+type DrawnPhrase = List<Drawn> where 1 <= it.size <= 10
+type Extra = Int where 0 <= it <= 40
+
+test "ㅑ and ㅕ show two short strokes on any page, in any steady weather, from 80 by 24 up" (
+  drawn: DrawnPhrase,
+  steady: weather.Weather,
+  more_columns: Extra,
+  more_rows: Extra,
+) {
+  set_time_limit(120s)
+  var text = ""
+  for Drawn { initial, is_ya, final, has_space } in drawn {
+    text.push_char(Syllable { initial, medial: if is_ya { :ya } else { :yeo }, final }.symbol())
+    if has_space { text.add(" ") }
+  }
+
+  var window = Window.new([text])
+  window.scene.studio.weather = steady
+  window.write_page()
+  window.expect_none_blurred((80, 24))
+  window.expect_none_blurred((80 + more_columns, 24 + more_rows))
+}
+
+test "ㅒ and ㅖ show two short strokes as well" {
+  var window = Window.new(["옛 얘 녭 걘 곈 몛 옐 섕 톈 꼥"])
+  window.write_page()
+  window.expect_none_blurred((80, 24))
 }
