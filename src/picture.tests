@@ -51,6 +51,16 @@ test "without colors, water is drawn in shaded characters" {
   expect shaded_rows(5000, (80, 22))[0] == indent + "▒".repeat(40)
 }
 
+test "without colors, a thin stroke between two rows of characters keeps its place" {
+  var slab = Stone.new()
+  for x in 40..120 {
+    for y in [39, 40] { slab.pour(x, y, 30_000) }
+  }
+
+  rows = drawn(slab, (80, 22), :no_color).text().lines()
+  expect rows[9].trim() == "▄".repeat(40) and rows[10].trim() == "▀".repeat(40)
+}
+
 test "on a wide frame the stone keeps its shape, in the middle" {
   expect shaded_rows(80_000, (120, 22))[0] == " ".repeat(40) + "█".repeat(40)
 }
