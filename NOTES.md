@@ -13,6 +13,8 @@ None.
    any stroke of it dries, whatever I do to the sun and the breeze. So is each part of a longer one.
 7. However a phrase is broken into lines and parts, every syllable of it is written once, in order,
    and inside the stone.
+8. From 80 columns by 24 rows up, once a phrase is whole, the two short strokes of ㅕ and of ㅑ are
+   seen as two, with plainly lighter stone between them, also above a final consonant.
 
 ## Other rules
 - The time is the one at which the brush begins, on a 12-hour clock with no word for morning or

@@ -5,6 +5,7 @@
 // block's side, except where they're counted in levels. A level is the distance between two bars.
 import ./geometry { Point, Rect }
 import ./hangul { Consonant, FlatVowel, Letter, Syllable }
+import ./pixels
 import ./shapes { Shape }
 
 // A stroke where it goes on the stone. `radius` is half its width.
@@ -32,6 +33,7 @@ pub fn strokes(syllable: Syllable, square: Rect) -> List<Stroke> {
     }
   }
 
+  pixels.fit(edit written)
   written
 }
 

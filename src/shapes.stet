@@ -56,7 +56,7 @@ fn of_upright_vowel(vowel: UprightVowel) -> List<Shape> {
     :yae => [stem(28), bar(28, 28, 88), bar(68, 28, 88), stem(88)]
     :eo => [bar(46, 8, 72), stem(72)]
     :e => [bar(46, 0, 44), stem(44), stem(96)]
-    :yeo => [bar(26, 8, 72), bar(66, 8, 72), stem(72)]
+    :yeo => [bar(26, 20, 72), bar(66, 20, 72), stem(72)]
     :ye => [bar(26, 0, 44), bar(66, 0, 44), stem(44), stem(96)]
     :i => [stem(58)]
   }

@@ -1,0 +1,30 @@
+import ./geometry { Rect }
+import ./hangul { Final, Initial, Medial, Syllable }
+
+// From the smallest square that a page has to the largest, at any height among the pixels.
+fn squares() -> List<Rect> {
+  [23.4, 24.6, 26.0, 27.4, 29.1, 31.6, 40.0, 65.5].flat_map(side => {
+    [0.0, 0.5, 1.0, 1.5].map(top => Rect { left: 0.0, top, right: side, bottom: top + side })
+  })
+}
+
+test "two short strokes stay level, in order, on their stem and above the final consonant" {
+  medial = each(Medial.ya, :yae, :yeo, :ye)
+  for square in squares() {
+    for initial in Initial.all {
+      for final in Final.all {
+        strokes = block.strokes(Syllable { initial, medial, final }, square)
+        vowel = strokes.filter(stroke => stroke.letter is :upright(_))
+        [upper, lower] = vowel.filter(stroke => not stroke.is_sweep) else panic("not two bars")
+        stem = vowel.first_where(stroke => stroke.is_sweep) else panic("no stem")
+        (top, bottom) = (upper.path[0].y, lower.path[0].y)
+        expect upper.path[1].y == top and lower.path[1].y == bottom and bottom - top >= 6.0
+        expect stem.path[0].y - stem.radius < top and bottom < stem.path[1].y + stem.radius
+        after_vowel = (strokes.find_last_where(one => one.letter is :upright(_)) else 0) + 1
+        for stroke in strokes[after_vowel..] {
+          expect stroke.path.all(point => point.y > bottom + lower.radius)
+        }
+      }
+    }
+  }
+}
