@@ -33,7 +33,7 @@ pub fn strokes(syllable: Syllable, square: Rect) -> List<Stroke> {
     }
   }
 
-  pixels.fit(edit written)
+  pixels.fit(edit written, square.width())
   written
 }
 

@@ -5,12 +5,18 @@ import ./block { Stroke }
 // The side of a pixel on that terminal.
 const pixel = 2.0
 
-pub fn fit(edit strokes: List<Stroke>) {
+// A syllable is smaller than this only on a page where five share a line with two or more spaces.
+const small_side = 27.0
+
+// `side` is that of the syllable's square.
+pub fn fit(edit strokes: List<Stroke>, side: F64) {
   for index in 1..strokes.size {
     if is_short_bar(strokes[index - 1]) and is_short_bar(strokes[index]) {
       keep_apart(edit strokes[index - 1], edit strokes[index])
     }
   }
+
+  if side < small_side { settle_on_rows(edit strokes) }
 }
 
 // A bar that meets an upright vowel's stem. ㅑ, ㅒ, ㅕ and ㅖ have two, one after the other.
@@ -24,6 +30,37 @@ fn keep_apart(edit upper: Stroke, edit lower: Stroke) {
   y = middle_of_row((top + bottom - distance) / 2.0)
   for edit point in upper.path { point.y = y }
   for edit point in lower.path { point.y = y + distance }
+}
+
+// A level stretch of a stroke.
+data Bar { y: F64, left: F64, right: F64 }
+
+// Bars that are only two pixels apart blur together unless each has a row to itself. If there
+// aren't enough rows for that, they stay where they are, so that a larger terminal can show them.
+fn settle_on_rows(edit strokes: List<Stroke>) {
+  bars = strokes.flat_map(stroke => bars_in(stroke))
+  if bars.any(upper => bars.any(lower => would_join(upper, lower))) { return }
+  for edit stroke in strokes {
+    for edit point in stroke.path {
+      if bars.any(bar => bar.y == point.y) { point.y = middle_of_row(point.y) }
+    }
+  }
+}
+
+fn bars_in(stroke: Stroke) -> List<Bar> {
+  var bars = List<Bar>()
+  for index in 1..stroke.path.size {
+    (from, to) = (stroke.path[index - 1], stroke.path[index])
+    if from.y == to.y { bars.push(Bar { y: from.y, left: from.x, right: to.x }) }
+  }
+
+  bars
+}
+
+fn would_join(upper: Bar, lower: Bar) -> Bool {
+  is_above =
+    upper.y < lower.y and upper.left < lower.right + pixel and lower.left < upper.right + pixel
+  is_above and middle_of_row(lower.y) - middle_of_row(upper.y) <= pixel
 }
 
 // Along the middle of a row of pixels, a stroke is darkest, and leaves the next rows lightest.

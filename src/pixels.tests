@@ -28,3 +28,25 @@ test "two short strokes stay level, in order, on their stem and above the final 
     }
   }
 }
+
+test "no point of a small syllable moves by more than half a pixel, but for two short strokes" {
+  side = each(23.4, 24.6, 26.0)
+  for initial in Initial.all {
+    for medial in Medial.all {
+      for final in Final.all {
+        syllable = Syllable { initial, medial, final }
+        small = block.strokes(syllable, Rect { left: 0.0, top: 0.0, right: side, bottom: side })
+        large = block.strokes(syllable, Rect { left: 0.0, top: 0.0, right: 100.0, bottom: 100.0 })
+        expect small.map(stroke => stroke.letter) == large.map(stroke => stroke.letter)
+        for index, stroke in small {
+          if medial is :ya | :yae | :yeo | :ye and is_short_bar(stroke) { continue }
+          for at, point in stroke.path {
+            usual = large[index].path[at]
+            expect point.x.is_near(usual.x * side / 100.0, 0.001)
+            expect (point.y - usual.y * side / 100.0).abs() < 1.001
+          }
+        }
+      }
+    }
+  }
+}

@@ -242,3 +242,18 @@ test "ㅒ and ㅖ show two short strokes as well" {
   window.write_page()
   window.expect_none_blurred((80, 24))
 }
+
+test "on 80 by 24 every bar of 봄 is seen apart, on the most crowded line in a turn of weather" {
+  var window = Window.new(["봄 비 눈 꽃 달 별 산 강 숲 길"])
+  window.scene.studio.weather = weather.Weather { sun: 0, breeze: 0 }
+  while (window.scene.studio.writing?.finished else 0) == 0 { window.scene.tick(noon) }
+  window.scene.studio.weather = weather.Weather { sun: 4, breeze: 4 }
+  window.write_page()
+
+  // Two are in ㅂ, one in ㅗ and two in ㅁ.
+  strokes = layout.arrange(window.scene.studio.pages[0], :upper).squares[0].strokes()
+  bars = strokes.filter(stroke => stroke.path[0].y == stroke.path[1].y)
+  pixels = window.pixels(each(ColorSupport.true_color, :no_color))
+  expect bars.size == 5
+  for index in 1..bars.size { expect are_seen_as_two(pixels, bars[index - 1], bars[index]) }
+}
