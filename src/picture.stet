@@ -128,8 +128,7 @@ fn channel(value: F64) -> u8 { u8(value.to_int_clamped(0, 255)) }
 
 // Shows the water by characters alone, for a terminal with few colors or none.
 fn shading(upper: F64, lower: F64) -> Str {
-  // A stroke that straddles two characters is only half as dark in each, and a shade would smear
-  // it.
+  // A stroke that straddles two characters is half as dark in each, and a shade would smear it.
   if max(upper, lower) > 0.33 and min(upper, lower) < 0.6 * max(upper, lower) {
     return if upper > lower { "▀" } else { "▄" }
   }

@@ -1,5 +1,5 @@
-// Moves a syllable's level strokes a little, so that they stay apart on a terminal of 80 by 24.
-// Lengths are in the stone's cells.
+// Moves some of a syllable's strokes a little, so that they stay distinct on a terminal of 80
+// by 24. Lengths are in the stone's cells.
 import ./block { Stroke }
 
 // The side of a pixel on that terminal.
@@ -16,18 +16,20 @@ pub fn fit(edit strokes: List<Stroke>, side: F64) {
     }
   }
 
-  if side < small_side { settle_on_rows(edit strokes) }
+  if side < small_side {
+    settle_on_rows(edit strokes)
+    for edit stroke in strokes { settle_post(edit stroke) }
+  }
 }
 
 // A bar that meets an upright vowel's stem. ㅑ, ㅒ, ㅕ and ㅖ have two, one after the other.
 fn is_short_bar(stroke: Stroke) -> Bool { stroke.letter is :upright(_) and not stroke.is_sweep }
 
-// Leaves about two pixels of stone between the bars, however short a final consonant makes the
-// stem.
+// Leaves about two pixels of stone between the bars, however short the stem is.
 fn keep_apart(edit upper: Stroke, edit lower: Stroke) {
   (top, bottom) = (upper.path[0].y, lower.path[0].y)
   distance = pixel * (max(bottom - top, 2.0 * upper.radius + 2.0 * pixel) / pixel).round()
-  y = middle_of_row((top + bottom - distance) / 2.0)
+  y = middle_of_pixel((top + bottom - distance) / 2.0)
   for edit point in upper.path { point.y = y }
   for edit point in lower.path { point.y = y + distance }
 }
@@ -42,7 +44,7 @@ fn settle_on_rows(edit strokes: List<Stroke>) {
   if bars.any(upper => bars.any(lower => would_join(upper, lower))) { return }
   for edit stroke in strokes {
     for edit point in stroke.path {
-      if bars.any(bar => bar.y == point.y) { point.y = middle_of_row(point.y) }
+      if bars.any(bar => bar.y == point.y) { point.y = middle_of_pixel(point.y) }
     }
   }
 }
@@ -60,8 +62,15 @@ fn bars_in(stroke: Stroke) -> List<Bar> {
 fn would_join(upper: Bar, lower: Bar) -> Bool {
   is_above =
     upper.y < lower.y and upper.left < lower.right + pixel and lower.left < upper.right + pixel
-  is_above and middle_of_row(lower.y) - middle_of_row(upper.y) <= pixel
+  is_above and middle_of_pixel(lower.y) - middle_of_pixel(upper.y) <= pixel
 }
 
-// Along the middle of a row of pixels, a stroke is darkest, and leaves the next rows lightest.
-fn middle_of_row(y: F64) -> F64 { pixel * ((y / pixel).floor() + 0.5) }
+// The post of a flat vowel is so short that it's lost if it falls between two columns of pixels.
+fn settle_post(edit stroke: Stroke) {
+  if stroke.letter is :flat(_) and stroke.path[0].x == stroke.path[1].x {
+    for edit point in stroke.path { point.x = middle_of_pixel(point.x) }
+  }
+}
+
+// A stroke through the middles of pixels is darkest, and leaves their neighbors lightest.
+fn middle_of_pixel(at: F64) -> F64 { pixel * ((at / pixel).floor() + 0.5) }

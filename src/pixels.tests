@@ -42,7 +42,8 @@ test "no point of a small syllable moves by more than half a pixel, but for two 
           if medial is :ya | :yae | :yeo | :ye and is_short_bar(stroke) { continue }
           for at, point in stroke.path {
             usual = large[index].path[at]
-            expect point.x.is_near(usual.x * side / 100.0, 0.001)
+            sideways = if stroke.letter is :flat(_) { 1.001 } else { 0.001 }
+            expect (point.x - usual.x * side / 100.0).abs() < sideways
             expect (point.y - usual.y * side / 100.0).abs() < 1.001
           }
         }

@@ -257,3 +257,13 @@ test "on 80 by 24 every bar of 봄 is seen apart, on the most crowded line in a 
   expect bars.size == 5
   for index in 1..bars.size { expect are_seen_as_two(pixels, bars[index - 1], bars[index]) }
 }
+
+test "on 80 by 24 the ㅗ of 복 has its post, or the greeting would read 븍" {
+  var window = Window.new(["새해 복 많이 받으세요"])
+  window.write_page()
+  pixels = window.pixels(each(ColorSupport.true_color, :no_color))
+  strokes = layout.arrange(window.scene.studio.pages[0], :upper).squares[2].strokes()
+  [post, _] = strokes.filter(stroke => stroke.letter is :flat(:o)) else panic("ㅗ has two strokes")
+  (x, foot) = pixel_at(pixels, post.path[1])
+  expect pixels[foot - 1][x] > pixels[foot - 1][x + 2] + 0.3
+}
