@@ -19,11 +19,21 @@ data Band { top: F64, bottom: F64 }
 
 const usual_radius = 4.8
 
+// The letter that each stroke belongs to, if these letters are written one after another.
+spec fn stroke_by_stroke(letters: [Letter]) -> [Letter] {
+  letters.flat_map(letter => range_list(0, shapes.stroke_count(letter)).map(_ => letter))
+}
+
 // Returns the strokes that write the syllable in `square`, in the order that they're written.
 pub fn strokes(syllable: Syllable, square: Rect) -> List<Stroke> {
+  // Each letter gets all of its strokes before the next gets any.
+  claim result.map(stroke => stroke.letter) == stroke_by_stroke(syllable.letters())
+
   bands = stack(syllable)
   var written = List<Stroke>()
   for index, placed in fit(syllable, bands) {
+    invariant written.map(stroke => stroke.letter) == stroke_by_stroke(syllable.letters()[..index])
+
     is_beside_vowel = index < syllable.initial.letters.size and syllable.medial.flat is none
     radius = radius_for(placed, bands.level) * square.width() / 100.0
     for shape in shapes.of_letter(placed.letter, is_beside_vowel) {

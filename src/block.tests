@@ -1,4 +1,5 @@
 import ./hangul
+import ./helpers { all_syllables, are_in_reading_order, arrow }
 
 const square = Rect { left: 0.0, top: 0.0, right: 100.0, bottom: 100.0 }
 
@@ -15,6 +16,22 @@ test sequence {
   '물' => "ㅁㅁㅁㅜㅜㄹㄹㄹ"
   '꽉' => "ㄱㄱㅗㅗㅏㅏㄱ"
   '뷁' => "ㅂㅂㅂㅂㅜㅜㅔㅔㅔㄹㄹㄹㄱ"
+}
+
+// shapes.tests has each letter's order. This shows that fitting it into a syllable keeps that.
+test "in every syllable, small or large, a letter's strokes keep their order and direction" {
+  side = each(23.4, 27.4, 65.5)
+  for syllable in all_syllables() {
+    var left = strokes(syllable, Rect { left: 0.0, top: 0.0, right: side, bottom: side })
+    for index, letter in syllable.letters() {
+      is_beside_vowel = index < syllable.initial.letters.size and syllable.medial.flat is none
+      taught = shapes.of_letter(letter, is_beside_vowel)
+      paths = left[..taught.size].map(stroke => stroke.path)
+      expect paths.map(path => arrow(path)) == taught.map(shape => arrow(shape.path))
+      expect are_in_reading_order(paths)
+      left.remove_range(0, taught.size)
+    }
+  }
 }
 
 test "in every syllable, each letter comes to the right of those before it, or below them" {

@@ -10,6 +10,9 @@ const small_side = 27.0
 
 // `side` is that of the syllable's square.
 pub fn fit(edit strokes: List<Stroke>, side: F64) {
+  // No stroke is added, dropped or given to another letter.
+  claim strokes.map(stroke => stroke.letter) == (old strokes).map(stroke => stroke.letter)
+
   for index in 1..strokes.size {
     if is_short_bar(strokes[index - 1]) and is_short_bar(strokes[index]) {
       keep_apart(edit strokes[index - 1], edit strokes[index])

@@ -8,8 +8,20 @@ import ./hangul { Consonant, FlatVowel, Letter, UprightVowel }
 // The brush follows `path` in straight lines. It eases off the stone toward the end of a sweep.
 pub data Shape { path: List<Point>, is_sweep: Bool = false }
 
+// How many strokes schools teach for a letter.
+pub spec fn stroke_count(letter: Letter) -> Int {
+  match letter.symbol() {
+    'ㄱ' | 'ㄴ' | 'ㅇ' | 'ㅡ' | 'ㅣ' => 1
+    'ㄷ' | 'ㅅ' | 'ㅈ' | 'ㅋ' | 'ㅏ' | 'ㅓ' | 'ㅗ' | 'ㅜ' => 2
+    'ㅂ' | 'ㅍ' | 'ㅒ' | 'ㅖ' => 4
+    else => 3
+  }
+}
+
 // ㄱ and ㅋ curve away to the left when a vowel stands beside them and none lies under them.
 pub fn of_letter(letter: Letter, is_beside_vowel: Bool) -> List<Shape> {
+  claim result.size == stroke_count(letter)
+
   match letter {
     :consonant(:giyeok) if is_beside_vowel => [hook()]
     :consonant(:kieuk) if is_beside_vowel => [hook(), bar(44, 0, 82)]

@@ -1,18 +1,7 @@
-// An arrow from where the stroke starts to where it ends, or ○ if it comes back to its start.
-fn arrow(shape: Shape) -> Str {
-  (start, end) = (shape.path[0], shape.path[shape.path.size - 1])
-  if start.distance_to(end) < 0.001 { return "○" }
-  match ((end.x - start.x).sign().to_int(), (end.y - start.y).sign().to_int()) {
-    (some(1), some(0)) => "→"
-    (some(0), some(1)) => "↓"
-    (some(1), some(1)) => "↘"
-    (some(-1), some(1)) => "↙"
-    else => "backward"
-  }
-}
+import ./helpers { are_in_reading_order, arrow }
 
 fn arrows(letter: Letter) -> Text {
-  "{letter.symbol()}" + of_letter(letter, false).map(shape => arrow(shape)).join("")
+  "{letter.symbol()}" + of_letter(letter, false).map(shape => arrow(shape.path)).join("")
 }
 
 test "each consonant's strokes go in the order that schools teach" {
@@ -31,11 +20,7 @@ test "a letter's bars go from the top down, and its posts from left to right" {
     + FlatVowel.all.map(vowel => Letter.flat(vowel))
     + UprightVowel.all.map(vowel => Letter.upright(vowel))
   for letter in letters {
-    strokes = of_letter(letter, false)
-    bars = strokes.filter(shape => arrow(shape) == "→").map(shape => shape.path[0].y)
-    posts = strokes.filter(shape => arrow(shape) == "↓").map(shape => shape.path[0].x)
-    for index in 1..bars.size { expect bars[index - 1] < bars[index] }
-    for index in 1..posts.size { expect posts[index - 1] < posts[index] }
+    expect are_in_reading_order(of_letter(letter, false).map(shape => shape.path))
   }
 }
 

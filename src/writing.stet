@@ -53,6 +53,9 @@ spec fn ticks_left(plan: Plan, step: Int) -> Int {
 pub fn Writing.new(page: Layout, rate: Rate) -> Writing {
   claim result.patch == page.patch and result.finished == 0 and result.step == 0
 
+  // It's to write the strokes of each syllable of the page, in turn, and no others.
+  claim identical(result.strokes, page.squares.flat_map(square => square.strokes()))
+
   strokes = page.squares.flat_map(square => square.strokes())
   lengths = strokes.map(stroke => trail.step_count(stroke))
   reserve = pacing.rush.reserve()
@@ -96,6 +99,8 @@ pub fn Writing.tick(edit self, edit stone: Stone, rate: Rate) {
   // It goes on with a stroke until that ends, and then takes the next.
   claim (@finished == old @finished and @step >= old @step)
     or (@finished == old @finished + 1 and @step == 0 and (old self).is_at_last_steps())
+
+  claim identical(@strokes, old @strokes) and @patch == old @patch
 
   edit plan = @plan else return
   @reserve -= rate

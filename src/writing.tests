@@ -1,5 +1,6 @@
 import ./geometry
 import ./hangul
+import ./helpers { all_syllables }
 import ./phrase
 import ./weather { Weather }
 
@@ -124,13 +125,6 @@ test "any page is whole in any changing weather" (
     page = layout.arrange(part, :upper)
     expect is_legible(page, write(page, tick => spells[tick / 60 % spells.size]).stone)
   }
-}
-
-fn all_syllables() -> List<hangul.Syllable> {
-  List.filled_by(11_172, index => {
-    char = Char.of(u32(0xAC00 + index)) else panic("not a character")
-    hangul.split(char) else panic("not a syllable")
-  })
 }
 
 // The syllable that takes longest to rush through, at the size that a page of `count` has.

@@ -1,0 +1,30 @@
+// What the tests of several modules share.
+import ./geometry { Point }
+import ./hangul { Syllable }
+
+pub fn all_syllables() -> List<Syllable> {
+  List.filled_by(11_172, index => {
+    char = Char.of(u32(0xAC00 + index)) else panic("not a character")
+    hangul.split(char) else panic("not a syllable")
+  })
+}
+
+// An arrow from where a stroke starts to where it ends, or ○ if it comes back to its start.
+pub fn arrow(path: [Point]) -> Str {
+  (start, end) = (path[0], path[path.size - 1])
+  if start.distance_to(end) < 0.001 { return "○" }
+  match ((end.x - start.x).sign().to_int(), (end.y - start.y).sign().to_int()) {
+    (some(1), some(0)) => "→"
+    (some(0), some(1)) => "↓"
+    (some(1), some(1)) => "↘"
+    (some(-1), some(1)) => "↙"
+    else => "backward"
+  }
+}
+
+// Whether one letter's bars go from the top down, and its posts from left to right.
+pub fn are_in_reading_order(paths: [List<Point>]) -> Bool {
+  bars = paths.filter(path => arrow(path) == "→").map(path => path[0].y)
+  posts = paths.filter(path => arrow(path) == "↓").map(path => path[0].x)
+  [bars, posts].all(places => every index in 1..places.size { places[index - 1] < places[index] })
+}
