@@ -34,6 +34,22 @@ pub type Writing {
   claim @finished <= @lengths.size and (@plan is none) == (@finished == @lengths.size)
   claim if @plan is some(plan) { @step < plan.steps.size == @lengths[@finished] }
 
+  // The plan is for the next stroke, from end to end.
+  claim @lengths.size == @strokes.size
+  claim every index, stroke in @strokes {
+    if trail.step_count(stroke) returns count { @lengths[index] == count }
+  }
+  claim if @plan is some(plan) {
+    plan.steps
+      == trail.of_stroke(@strokes[@finished], @lengths[@finished], plan.touch.spread(), @patch)
+  }
+
+  // The brush has enough water for the rest of the stroke, or will have once it has dipped.
+  claim if @plan is some(plan) {
+    water_for(plan.steps[@step..], plan.touch)
+      <= if plan.dip_ticks > 0 { @brush.capacity } else { @brush.held }
+  }
+
   // Once a stroke has begun, nothing is left to do but draw it.
   claim if @step > 0 {
     @plan is some(plan) and plan.dip_ticks == 0 and plan.lift_ticks == 0
@@ -48,6 +64,10 @@ pub type Writing {
 
 spec fn ticks_left(plan: Plan, step: Int) -> Int {
   plan.dip_ticks + plan.lift_ticks + (plan.steps.size - step).ceil_div(plan.touch.pace.speed)
+}
+
+spec fn water_for(steps: [List<Mark>], touch: Touch) -> Int {
+  steps.sum(marks => marks.sum(mark => mark.drops(touch.depth())))
 }
 
 pub fn Writing.new(page: Layout, rate: Rate) -> Writing {
@@ -80,8 +100,12 @@ pub fn Writing.new(page: Layout, rate: Rate) -> Writing {
 
 // The brush dips first if it hasn't enough for the whole stroke.
 fn plan_stroke(stroke: Stroke, length: Length, touch: Touch, patch: Patch, brush: Brush) -> Plan {
+  claim water_for(result.steps, touch)
+    <= if result.dip_ticks > 0 { brush.capacity } else { brush.held }
+
   steps = trail.of_stroke(stroke, length, touch.spread(), patch)
   needed = steps.sum(marks => marks.sum(mark => mark.drops(touch.depth())))
+  if needed > brush.capacity { panic("one dip is enough for any stroke") }
   dip_ticks = if brush.held < needed { touch.pace.dip_ticks } else { 0 }
   Plan { touch, steps, dip_ticks, lift_ticks: touch.pace.lift_ticks }
 }
@@ -100,6 +124,13 @@ pub fn Writing.tick(edit self, edit stone: Stone, rate: Rate) {
   claim (@finished == old @finished and @step >= old @step)
     or (@finished == old @finished + 1 and @step == 0 and (old self).is_at_last_steps())
 
+  // Unless it's dipping or on its way to a stroke, it lays the next steps with all of their water.
+  claim if old @plan is some(plan) and plan.dip_ticks == 0 and plan.lift_ticks == 0 {
+    spec end = min(old @step + plan.touch.pace.speed, plan.steps.size)
+    old @brush.held - @brush.held == water_for(plan.steps[old @step..end], plan.touch)
+      and (@step == end or (end == plan.steps.size and @finished == old @finished + 1))
+  }
+
   claim identical(@strokes, old @strokes) and @patch == old @patch
 
   edit plan = @plan else return
@@ -116,7 +147,12 @@ pub fn Writing.tick(edit self, edit stone: Stone, rate: Rate) {
   }
 
   end = min(@step + plan.touch.pace.speed, plan.steps.size)
-  @brush.lay(edit stone, plan.steps[@step..end].flat_map(marks => marks), plan.touch.depth())
+  marks = plan.steps[@step..end].flat_map(step => step)
+  proof sum_by_pieces(marks, plan.steps[@step..end], mark => mark.drops(plan.touch.depth()))
+  prove water_for(plan.steps[@step..], plan.touch)
+    == water_for(plan.steps[@step..end], plan.touch) + water_for(plan.steps[end..], plan.touch)
+  prove water_for(plan.steps[end..], plan.touch) >= 0
+  @brush.lay(edit stone, marks, plan.touch.depth())
   @step = end
   if end < plan.steps.size { return }
 
