@@ -21,7 +21,19 @@ pub fn Brush.lay(edit self, edit stone: Stone, marks: [Mark], depth: Size) {
   claim stone.water() + @held == (old stone).water() + old @held
   claim @held == max(old @held - marks.sum(mark => mark.drops(depth)), 0)
 
+  // If it has enough, each mark gets its water. No film gets thinner.
+  claim if marks.sum(mark => mark.drops(depth)) <= old @held {
+    every mark in marks { stone.at(mark.x, mark.y).film >= mark.drops(depth) }
+  }
+
+  claim stone.has_lost_at_most(0, old stone)
+
   for index, mark in marks {
+    invariant stone.has_lost_at_most(0, old stone)
+    invariant if marks[..index].sum(laid => laid.drops(depth)) <= old @held {
+      every laid in marks[..index] { stone.at(laid.x, laid.y).film >= laid.drops(depth) }
+    }
+
     invariant @held == max(old @held - marks[..index].sum(laid => laid.drops(depth)), 0)
 
     drops = min(mark.drops(depth), @held)

@@ -1,6 +1,8 @@
 // What the tests of several modules share.
 import ./geometry { Point }
 import ./hangul { Syllable }
+import ./layout { Layout }
+import ./stone { Stone }
 
 pub fn all_syllables() -> List<Syllable> {
   List.filled_by(11_172, index => {
@@ -27,4 +29,24 @@ pub fn are_in_reading_order(paths: [List<Point>]) -> Bool {
   bars = paths.filter(path => arrow(path) == "→").map(path => path[0].y)
   posts = paths.filter(path => arrow(path) == "↓").map(path => path[0].x)
   [bars, posts].all(places => every index in 1..places.size { places[index - 1] < places[index] })
+}
+
+// Whether every stroke can be followed from end to end on the stone. This goes by the strokes'
+// own paths, and not by the brush's marks or its reserve.
+pub fn is_legible(page: Layout, stone: Stone) -> Bool {
+  page.squares.flat_map(square => square.strokes()).all(stroke => {
+    every index in 1..stroke.path.size {
+      every tenth in 0..=10 {
+        is_wet_near(stone, stroke.path[index - 1].toward(stroke.path[index], F64(tenth) / 10.0))
+      }
+    }
+  })
+}
+
+// Looks at the four cells whose centers surround the point.
+fn is_wet_near(stone: Stone, point: Point) -> Bool {
+  (left, top) = ((point.x - 0.5).to_int_clamped(), (point.y - 0.5).to_int_clamped())
+  [(0, 0), (1, 0), (0, 1), (1, 1)].any(((right, down)) => {
+    stone.at(left + right, top + down).film >= 5000
+  })
 }

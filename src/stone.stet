@@ -36,6 +36,11 @@ pub spec fn Stone.has_no_water_in(self, patch: Patch) -> Bool {
   }
 }
 
+// Whether no cell's film is thinner by more than `drops` than it was.
+pub spec fn Stone.has_lost_at_most(self, drops: Int, earlier: Stone) -> Bool {
+  every index in 0..width * height { @cells[index].film >= earlier.cells[index].film - drops }
+}
+
 pub fn Stone.is_dry(self, patch: Patch) -> Bool {
   claim result == @has_no_water_in(patch)
 
@@ -47,6 +52,7 @@ pub fn Stone.is_dry(self, patch: Patch) -> Bool {
 pub fn Stone.pour(edit self, x: Column, y: Row, drops: Size) {
   claim @water() == (old self).water() + drops
   claim @at(x, y).film >= max(drops, (old self).at(x, y).film)
+  claim @has_lost_at_most(0, old self)
 
   edit cell = @cells[y * width + x]
   cell.pool += min(cell.film, drops)

@@ -23,6 +23,9 @@ pub type Studio {
 }
   claim @next_page < @pages.size or (@pages.is_empty() and @tells_time)
 
+  // All that has been written of the page is legible, with the brush's reserve to spare.
+  claim if @writing is some(writing) { not writing.is_whole() and writing.agrees_with(@stone, 0) }
+
 // With no pages, it tells the time.
 pub fn Studio.new(take pages: List<Page>) -> Studio {
   Studio { stone: Stone.new(), tells_time: pages.is_empty(), pages: Frozen.of(pages) }
@@ -37,10 +40,22 @@ pub fn Studio.tick(edit self, now: TimeOfDay) {
   // A page begins only on a patch that has no water anywhere on it.
   claim if old @writing is none and @writing is some(begun) { @stone.has_no_water_in(begun.patch) }
 
-  // A page is never put aside for another.
+  // A page is never put aside for another, and gets further at every tick.
   claim if old @writing is some(earlier) and @writing is some(later) {
-    later.patch == earlier.patch and later.finished >= earlier.finished
+    later.patch == earlier.patch
+      and identical(later.strokes, earlier.strokes)
+      and later.is_further_on_than(earlier)
   }
+
+  // It's only left once every stroke is written, and all of them are legible at once.
+  claim if old @writing is some(earlier) and @writing is none {
+    earlier.is_at_last_steps() and earlier.is_all_legible_on(@stone)
+  }
+
+  // The stone dries once a tick, in the weather that's shown and that the brush is told of.
+  claim Stone.dry.calls.size == 1
+  claim before Stone.dry(_, sky) { sky == old @weather }
+  claim before Writing.tick(_, _, rate) { rate == (old @weather).rate() }
 
   @stone.dry(@weather)
   if edit @writing is some(writing) {

@@ -1,3 +1,5 @@
+import ./hangul { Syllable }
+import ./helpers { is_legible }
 import ./stone { Patch }
 import ./weather { Level }
 
@@ -55,6 +57,50 @@ test "the sun shortens the wait" {
   var sunny = copy fair
   sunny.weather.sun = 4
   expect begin_next(edit sunny) < begin_next(edit fair) < 1000
+}
+
+// Writes the next page, and returns whether all of it is legible at the tick when the brush leaves
+// it. `weather_at` is given the number of ticks since the page began.
+fn is_whole_when_left(edit studio: Studio, page: Page, weather_at: fn(Int) -> Weather) -> Bool {
+  arranged = layout.arrange(page, studio.half)
+  studio.weather = weather_at(0)
+  _ = begin_next(edit studio)
+  var ticks = 0
+  while studio.writing is not none {
+    ticks += 1
+    studio.weather = weather_at(ticks)
+    studio.tick(noon)
+  }
+
+  is_legible(arranged, studio.stone)
+}
+
+test "a page is whole when the brush leaves it, even if the weather turns as fierce as it can" {
+  set_time_limit(120s)
+  var studio = studio_with([each("새해 복 많이 받으세요", "뾟뾟뾟뾟뾟 뾟뾟뾟뾟뾟", "물")])
+  (page, turn) = (copy studio.pages[0], each(1, 40, 200, 500))
+  expect is_whole_when_left(edit studio, page, ticks => {
+    level = if ticks < turn { 0 } else { 4 }
+    Weather { sun: level, breeze: level }
+  })
+}
+
+data Spaced { syllable: Syllable, has_space: Bool }
+type Phrase = List<Spaced> where 1 <= it.size <= 14
+
+test "each part of any phrase is whole when the brush leaves it, in any changing weather" (
+  spaced: Phrase,
+  first: Weather,
+  later: List<Weather>,
+) {
+  set_time_limit(120s)
+  text = spaced.map(one => "{one.syllable.symbol()}" + if one.has_space { " " } else { "" })
+  parts = phrase.pages(text.join(""))
+  spells = [first] + later
+  var studio = Studio.new(parts)
+  for part in parts {
+    expect is_whole_when_left(edit studio, part, ticks => spells[ticks / 60 % spells.size])
+  }
 }
 
 type Change = sun(Level) | breeze(Level) | switch

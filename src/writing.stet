@@ -30,6 +30,8 @@ pub type Writing {
   lengths: List<Length>,
   // How much more the thinnest stroke can lose and stay legible.
   reserve: Int,
+  // The plans of the strokes that are done.
+  drawn: ProofOnly<List<Plan>> = proof_only([]),
 }
   claim @finished <= @lengths.size and (@plan is none) == (@finished == @lengths.size)
   claim if @plan is some(plan) { @step < plan.steps.size == @lengths[@finished] }
@@ -40,9 +42,12 @@ pub type Writing {
     if trail.step_count(stroke) returns count { @lengths[index] == count }
   }
   claim if @plan is some(plan) {
-    plan.steps
-      == trail.of_stroke(@strokes[@finished], @lengths[@finished], plan.touch.spread(), @patch)
+    is_plan_for(plan, @strokes[@finished], @lengths[@finished], @patch)
   }
+
+  // So was the plan of each one before it.
+  claim @drawn.size == @finished
+  claim every index, plan in @drawn { is_plan_for(plan, @strokes[index], @lengths[index], @patch) }
 
   // The brush has enough water for the rest of the stroke, or will have once it has dipped.
   claim if @plan is some(plan) {
@@ -57,6 +62,7 @@ pub type Writing {
 
   // The reserve never runs out, and is enough to finish in any weather.
   claim 0 <= @reserve <= pacing.rush.reserve()
+  claim if @plan is some(plan) { @reserve <= plan.touch.reserve() }
   claim if @plan is some(plan) {
     @reserve
       >= fiercest_rate * (ticks_left(plan, @step) + pacing.time_to_rush(@lengths[@finished + 1..]))
@@ -66,12 +72,42 @@ spec fn ticks_left(plan: Plan, step: Int) -> Int {
   plan.dip_ticks + plan.lift_ticks + (plan.steps.size - step).ceil_div(plan.touch.pace.speed)
 }
 
+spec fn is_plan_for(plan: Plan, stroke: Stroke, length: Length, patch: Patch) -> Bool {
+  plan.steps == trail.of_stroke(stroke, length, plan.touch.spread(), patch)
+}
+
+// Whether the film is at least this deep all along the middle of these steps.
+spec fn is_as_deep(stone: Stone, steps: [List<Mark>], depth: Int) -> Bool {
+  every marks in steps {
+    every mark in marks {
+      if mark.share >= trail.full_share { stone.at(mark.x, mark.y).film >= depth }
+    }
+  }
+}
+
+// Whether all that has been written would still be legible after losing the reserve, less what has
+// been `lost` since the brush last counted.
+pub spec fn Writing.agrees_with(self, stone: Stone, lost: Int) -> Bool {
+  depth = pacing.legible_depth + @reserve - lost
+  (every plan in @drawn { is_as_deep(stone, plan.steps, depth) })
+    and (if @plan is some(plan) { is_as_deep(stone, plan.steps[..@step], depth) })
+}
+
+// Whether every stroke of the page, from its first step to its last, is legible on the stone.
+pub spec fn Writing.is_all_legible_on(self, stone: Stone) -> Bool {
+  plans = if @plan is some(plan) { @drawn + [plan] } else { @drawn }
+  plans.size == @strokes.size
+    and every plan in plans { is_as_deep(stone, plan.steps, pacing.legible_depth) }
+}
+
 spec fn water_for(steps: [List<Mark>], touch: Touch) -> Int {
   steps.sum(marks => marks.sum(mark => mark.drops(touch.depth())))
 }
 
 pub fn Writing.new(page: Layout, rate: Rate) -> Writing {
   claim result.patch == page.patch and result.finished == 0 and result.step == 0
+
+  claim every stone: Stone { result.agrees_with(stone, 0) }
 
   // It's to write the strokes of each syllable of the page, in turn, and no others.
   claim identical(result.strokes, page.squares.flat_map(square => square.strokes()))
@@ -124,11 +160,24 @@ pub fn Writing.tick(edit self, edit stone: Stone, rate: Rate) {
   claim (@finished == old @finished and @step >= old @step)
     or (@finished == old @finished + 1 and @step == 0 and (old self).is_at_last_steps())
 
+  // It never stands still.
+  claim (old self).is_whole() or @is_further_on_than(old self)
+
   // Unless it's dipping or on its way to a stroke, it lays the next steps with all of their water.
   claim if old @plan is some(plan) and plan.dip_ticks == 0 and plan.lift_ticks == 0 {
     spec end = min(old @step + plan.touch.pace.speed, plan.steps.size)
     old @brush.held - @brush.held == water_for(plan.steps[old @step..end], plan.touch)
       and (@step == end or (end == plan.steps.size and @finished == old @finished + 1))
+  }
+
+  // If the stone has lost no more than `rate`, the brush's count stays true of it.
+  claim if (old self).agrees_with(old stone, rate) and not (old self).is_whole() {
+    @agrees_with(stone, 0)
+  }
+
+  // So the whole page is legible at the tick when it's finished.
+  claim if (old self).agrees_with(old stone, rate) and not (old self).is_whole() and @is_whole() {
+    (old self).is_all_legible_on(stone)
   }
 
   claim identical(@strokes, old @strokes) and @patch == old @patch
@@ -156,6 +205,7 @@ pub fn Writing.tick(edit self, edit stone: Stone, rate: Rate) {
   @step = end
   if end < plan.steps.size { return }
 
+  @drawn = proof_only(@drawn + [plan])
   (@finished, @step, @plan) = (@finished + 1, 0, none)
   if @finished < @lengths.size {
     touch = pacing.choose(@lengths[@finished..], @reserve, rate)
@@ -164,6 +214,13 @@ pub fn Writing.tick(edit self, edit stone: Stone, rate: Rate) {
   }
 }
 
-spec fn Writing.is_at_last_steps(self) -> Bool {
+pub spec fn Writing.is_at_last_steps(self) -> Bool {
   @plan is some(plan) and @step + plan.touch.pace.speed >= plan.steps.size
+}
+
+pub spec fn Writing.is_further_on_than(self, earlier: Writing) -> Bool {
+  if @finished != earlier.finished { return @finished == earlier.finished + 1 }
+  @plan is some(plan)
+    and earlier.plan is some(was)
+    and ticks_left(plan, @step) < ticks_left(was, earlier.step)
 }

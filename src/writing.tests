@@ -1,6 +1,6 @@
 import ./geometry
 import ./hangul
-import ./helpers { all_syllables }
+import ./helpers { all_syllables, is_legible }
 import ./phrase
 import ./weather { Weather }
 
@@ -35,26 +35,6 @@ fn write(page: Layout, weather_at: fn(Int) -> Weather) -> Outcome {
   }
 
   outcome
-}
-
-// Whether every stroke can be followed from end to end on the stone. This goes by the strokes'
-// own paths, and not by the brush's marks or its reserve.
-fn is_legible(page: Layout, stone: Stone) -> Bool {
-  page.squares.flat_map(square => square.strokes()).all(stroke => {
-    every index in 1..stroke.path.size {
-      every tenth in 0..=10 {
-        is_wet_near(stone, stroke.path[index - 1].toward(stroke.path[index], F64(tenth) / 10.0))
-      }
-    }
-  })
-}
-
-// Looks at the four cells whose centers surround the point.
-fn is_wet_near(stone: Stone, point: geometry.Point) -> Bool {
-  (left, top) = ((point.x - 0.5).to_int_clamped(), (point.y - 0.5).to_int_clamped())
-  [(0, 0), (1, 0), (0, 1), (1, 1)].any(((right, down)) => {
-    stone.at(left + right, top + down).film >= 5000
-  })
 }
 
 test "in steady weather a phrase is whole, and stays so for five seconds" {
