@@ -1,5 +1,5 @@
 // The water in the brush.
-import ./stone { Stone }
+import ./stone { Column, Row, Stone }
 import ./trail { Mark }
 
 pub type Brush { pub readonly capacity: Size, pub readonly held: Size = 0 }
@@ -28,7 +28,16 @@ pub fn Brush.lay(edit self, edit stone: Stone, marks: [Mark], depth: Size) {
 
   claim stone.has_lost_at_most(0, old stone)
 
+  // It leaves every other cell alone.
+  claim every x: Column, y: Row {
+    trail.has_cell(marks, x, y) or stone.at(x, y) == (old stone).at(x, y)
+  }
+
   for index, mark in marks {
+    invariant every x: Column, y: Row {
+      trail.has_cell(marks, x, y) or stone.at(x, y) == (old stone).at(x, y)
+    }
+
     invariant stone.has_lost_at_most(0, old stone)
     invariant if marks[..index].sum(laid => laid.drops(depth)) <= old @held {
       every laid in marks[..index] { stone.at(laid.x, laid.y).film >= laid.drops(depth) }

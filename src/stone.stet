@@ -10,6 +10,10 @@ pub type Row = Int where 0 <= it < height
 // A rectangle of cells, which includes all four of its edges.
 pub data Patch { left: Column, top: Row, right: Column, bottom: Row }
 
+pub spec fn Patch.holds(self, x: Int, y: Int) -> Bool {
+  @left <= x <= @right and @top <= y <= @bottom
+}
+
 // `film` clings to the stone, and is as deep as the wettest stroke over it. Where strokes cross,
 // the rest of their water stands on top as a `pool`, and the film doesn't dry until that has gone.
 pub data Cell { film: Size = 0, pool: Size = 0 }
@@ -53,6 +57,9 @@ pub fn Stone.pour(edit self, x: Column, y: Row, drops: Size) {
   claim @water() == (old self).water() + drops
   claim @at(x, y).film >= max(drops, (old self).at(x, y).film)
   claim @has_lost_at_most(0, old self)
+  claim every column: Column, row: Row {
+    (column == x and row == y) or @at(column, row) == (old self).at(column, row)
+  }
 
   edit cell = @cells[y * width + x]
   cell.pool += min(cell.film, drops)

@@ -3,7 +3,7 @@ import time { TimeOfDay }
 import ./clock
 import ./layout { Half, Layout }
 import ./phrase { Page }
-import ./stone { Stone }
+import ./stone { Column, Row, Stone }
 import ./weather { Weather }
 import ./writing { Writing }
 
@@ -50,6 +50,13 @@ pub fn Studio.tick(edit self, now: TimeOfDay) {
   // It's only left once every stroke is written, and all of them are legible at once.
   claim if old @writing is some(earlier) and @writing is none {
     earlier.is_at_last_steps() and earlier.is_all_legible_on(@stone)
+  }
+
+  // No cell gains water, except in the patch of the page that's being written.
+  claim every x: Column, y: Row {
+    if @stone.at(x, y).water() > (old @stone).at(x, y).water() {
+      old @writing is some(writing) and writing.patch.holds(x, y)
+    }
   }
 
   // The stone dries once a tick, in the weather that's shown and that the brush is told of.

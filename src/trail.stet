@@ -10,6 +10,10 @@ pub const full_share = 256
 
 pub fn Mark.drops(self, depth: Size) -> Size { depth * @share / full_share }
 
+pub spec fn has_cell(marks: [Mark], x: Int, y: Int) -> Bool {
+  any mark in marks { mark.x == x and mark.y == y }
+}
+
 // Every step of a stroke takes the same time. The brush sets off slowly and gathers speed, so a
 // stroke's first steps are its shortest and wettest. These are their lengths in cells.
 const first_step = 0.9
@@ -30,17 +34,31 @@ pub fn step_count(stroke: Stroke) -> Length {
 // it most. `spread` scales the stroke's width, and nothing is marked outside `patch`.
 pub fn of_stroke(stroke: Stroke, count: Length, spread: F64, patch: Patch) -> List<List<Mark>> {
   claim result.size == count
+  claim every marks in result {
+    every mark in marks { patch.holds(mark.x, mark.y) }
+  }
 
   var wettest = Map<(Column, Row), (Size, Share)>()
   for step in 0..count {
+    invariant every (x, y), _ in wettest { patch.holds(x, y) }
+
     for mark in footprint(tip_at(stroke, F64(step) / F64(max(count - 1, 1)), spread), patch) {
+      invariant every (x, y), _ in wettest { patch.holds(x, y) }
+
       edit best = wettest.get_or_insert((mark.x, mark.y), (step, 0))
       if mark.share > best.1 { best = (step, mark.share) }
     }
   }
 
   var steps = List.filled(count, List<Mark>())
-  for (x, y), (step, share) in wettest { steps[step].push(Mark { x, y, share }) }
+  for (x, y), (step, share) in wettest {
+    invariant every marks in steps {
+      every mark in marks { patch.holds(mark.x, mark.y) }
+    }
+
+    steps[step].push(Mark { x, y, share })
+  }
+
   steps
 }
 
@@ -65,6 +83,8 @@ fn tip_at(stroke: Stroke, time: F64, spread: F64) -> Tip {
 
 // The water is deepest in the middle of the tip, and thins to nothing at its rim.
 fn footprint(tip: Tip, patch: Patch) -> List<Mark> {
+  claim every mark in result { patch.holds(mark.x, mark.y) }
+
   core = max(0.3 * tip.radius, half_diagonal)
   rim = max(tip.radius, core) + 0.55
   (left, right) = cells_within(rim, tip.center.x, patch.left, patch.right)

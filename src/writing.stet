@@ -3,7 +3,7 @@ import ./block { Stroke }
 import ./brush { Brush }
 import ./layout { Layout }
 import ./pacing { Touch }
-import ./stone { Patch, Stone }
+import ./stone { Column, Patch, Row, Stone }
 import ./trail { Length, Mark }
 import ./weather { Rate, fiercest_rate }
 
@@ -170,6 +170,13 @@ pub fn Writing.tick(edit self, edit stone: Stone, rate: Rate) {
       and (@step == end or (end == plan.steps.size and @finished == old @finished + 1))
   }
 
+  // Water falls only on the cells of the stroke that it's on, and so only in the page's patch.
+  claim every x: Column, y: Row {
+    if stone.at(x, y) != (old stone).at(x, y) {
+      old @plan is some(plan) and plan.wets(x, y) and @patch.holds(x, y)
+    }
+  }
+
   // If the stone has lost no more than `rate`, the brush's count stays true of it.
   claim if (old self).agrees_with(old stone, rate) and not (old self).is_whole() {
     @agrees_with(stone, 0)
@@ -196,12 +203,7 @@ pub fn Writing.tick(edit self, edit stone: Stone, rate: Rate) {
   }
 
   end = min(@step + plan.touch.pace.speed, plan.steps.size)
-  marks = plan.steps[@step..end].flat_map(step => step)
-  proof sum_by_pieces(marks, plan.steps[@step..end], mark => mark.drops(plan.touch.depth()))
-  prove water_for(plan.steps[@step..], plan.touch)
-    == water_for(plan.steps[@step..end], plan.touch) + water_for(plan.steps[end..], plan.touch)
-  prove water_for(plan.steps[end..], plan.touch) >= 0
-  @brush.lay(edit stone, marks, plan.touch.depth())
+  draw(edit @brush, edit stone, plan, @step, end)
   @step = end
   if end < plan.steps.size { return }
 
@@ -212,6 +214,37 @@ pub fn Writing.tick(edit self, edit stone: Stone, rate: Rate) {
     @reserve = min(@reserve, touch.reserve())
     @plan = plan_stroke(@strokes[@finished], @lengths[@finished], touch, @patch, @brush)
   }
+}
+
+// Lays the steps of a stroke from `first` up to `end`.
+fn draw(edit brush: Brush, edit stone: Stone, plan: Plan, first: Size, end: Size) {
+  proved require first <= end <= plan.steps.size
+  proved require water_for(plan.steps[first..], plan.touch) <= brush.held
+
+  claim old brush.held - brush.held == water_for(plan.steps[first..end], plan.touch)
+  claim water_for(plan.steps[end..], plan.touch) <= brush.held <= old brush.held
+  claim is_as_deep(stone, plan.steps[first..end], plan.touch.depth())
+  claim stone.has_lost_at_most(0, old stone)
+  claim every x: Column, y: Row { plan.wets(x, y) or stone.at(x, y) == (old stone).at(x, y) }
+
+  marks = plan.steps[first..end].flat_map(step => step)
+  proof sum_by_pieces(marks, plan.steps[first..end], mark => mark.drops(plan.touch.depth()))
+  prove water_for(plan.steps[first..], plan.touch)
+    == water_for(plan.steps[first..end], plan.touch) + water_for(plan.steps[end..], plan.touch)
+  prove water_for(plan.steps[end..], plan.touch) >= 0
+  prove every mark in marks {
+    any step in plan.steps { step.has(mark) }
+  }
+
+  prove every x: Column, y: Row {
+    if trail.has_cell(marks, x, y) { plan.wets(x, y) }
+  }
+
+  brush.lay(edit stone, marks, plan.touch.depth())
+}
+
+spec fn Plan.wets(self, x: Int, y: Int) -> Bool {
+  any marks in @steps { trail.has_cell(marks, x, y) }
 }
 
 pub spec fn Writing.is_at_last_steps(self) -> Bool {
