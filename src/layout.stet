@@ -2,7 +2,7 @@
 import ./block { Stroke }
 import ./geometry { Rect }
 import ./hangul { Syllable }
-import ./phrase { Page, space_width, syllable_width }
+import ./phrase { Page, space_width, syllable_width, syllables_of, words_in }
 import ./stone { Patch }
 
 // Which half of the stone a page takes, if it only needs half.
@@ -23,7 +23,12 @@ const margin = 0.045
 // The fewest cells from one line to the next. Any closer, they'd run together on 80 by 24.
 const min_line_pitch = 30.0
 
+spec fn syllables_in(squares: [Square]) -> [Syllable] { squares.map(square => square.syllable) }
+
 pub fn arrange(page: Page, half: Half) -> Layout {
+  // Each of the page's syllables gets one square, in order.
+  claim syllables_in(result.squares) == syllables_of(words_in(page.lines))
+
   (stone_width, stone_height) = (F64(stone.width), F64(stone.height))
   widest = page.lines.map(line => phrase.width(line)).max() else panic("a page has a line")
   line_count = F64(page.lines.size)
@@ -39,10 +44,17 @@ pub fn arrange(page: Page, half: Half) -> Layout {
   top = middle - height / 2.0
   var squares = List<Square>()
   for row, line in page.lines {
+    invariant syllables_in(squares) == syllables_of(words_in(page.lines[..row]))
+
     line_top = top + line_pitch * F64(row) + (line_pitch - pitch) / 2.0
     var left = (stone_width - pitch * in_syllables(phrase.width(line))) / 2.0
-    for word in line {
-      for syllable in word {
+    for place, word in line {
+      invariant syllables_in(squares) == syllables_of(words_in(page.lines[..row]) + line[..place])
+
+      for index, syllable in word {
+        invariant syllables_in(squares)
+          == syllables_of(words_in(page.lines[..row]) + line[..place]) + word[..index]
+
         squares.push(Square { syllable, rect: square_at(left, line_top, pitch) })
         left += pitch
       }

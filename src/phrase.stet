@@ -26,6 +26,23 @@ pub fn width(words: [Word]) -> Int {
   words.sum(word => word.size * syllable_width) + (words.size - 1) * space_width
 }
 
+pub spec fn syllables_of(words: [Word]) -> [Syllable] { words.flat_map(word => word) }
+
+pub spec fn words_in(lines: [Line]) -> [Word] { lines.flat_map(line => line) }
+
+spec fn words_on(pages: [Page]) -> [Word] { pages.flat_map(page => words_in(page.lines)) }
+
+// Whether some space leaves five syllables at most on each side.
+spec fn can_break_in_two(words: [Word]) -> Bool {
+  any cut in 0..=words.size { is_good_break(words, cut) }
+}
+
+spec fn is_good_break(words: [Word], cut: Int) -> Bool {
+  0 <= cut <= words.size
+    and words[..cut].sum(word => word.size) <= 5
+    and words[cut..].sum(word => word.size) <= 5
+}
+
 pub fn Page.syllables(self) -> List<Syllable> {
   @lines.flat_map(line => line.flat_map(word => word))
 }
@@ -35,8 +52,19 @@ pub fn Page.text(self) -> Text {
   words.map(word => word.map(syllable => "{syllable.symbol()}").join("")).join(" ")
 }
 
+spec fn spells(word: [Syllable], chars: [Char]) -> Bool {
+  word.size == chars.size and every index, char in chars { hangul.split(char) == word[index] }
+}
+
 // Some systems spell a syllable as separate letters, so the text is composed first.
 pub fn read_words(text: Str) -> List<Word> {
+  // Each character between the spaces becomes its own syllable.
+  claim if succeeds {
+    spec typed = unicode.words(unicode.nfc(text))
+    result.size == typed.size > 0
+      and every index, word in result { spells(word, typed[index].char_list()) }
+  }
+
   var words = List<Word>()
   for word in unicode.words(unicode.nfc(text)) {
     words.push(
@@ -49,22 +77,100 @@ pub fn read_words(text: Str) -> List<Word> {
 }
 
 pub fn pages(text: Str) -> List<Page> {
+  // The pages have each of the phrase's syllables once, in order.
+  claim if succeeds {
+    syllables_of(words_on(result)) == syllables_of(read_words(text))
+  }
+
+  // A phrase that fits on two lines is one page.
+  claim if succeeds and can_break_in_two(read_words(text)) { result.size == 1 }
+
+  paired(filled_lines(cut_to_fit(read_words(text))))
+}
+
+fn cut_to_fit(words: [Word]) -> List<Word> {
+  claim syllables_of(result) == syllables_of(words)
+  claim if words.all(word => word.size <= 5) { result == words }
+
+  var cut = List<Word>()
+  for index, word in words {
+    invariant syllables_of(cut) == syllables_of(words[..index])
+    invariant if words.all(one => one.size <= 5) { cut == words[..index] }
+
+    cut += pieces(word)
+  }
+
+  cut
+}
+
+// Each line takes as many words as it holds.
+fn filled_lines(words: [Word]) -> List<Line> {
+  claim words_in(result) == words
+  claim if can_break_in_two(words) { result.size <= 2 }
+
   var lines = List<Line>()
-  for word in read_words(text) {
-    for piece in pieces(word) {
-      if edit lines.last() is some(line) and fits_on_a_line(line + [piece]) {
-        line.push(piece)
-      } else {
-        lines.push([piece])
+  for index, word in words {
+    invariant words_in(lines) == words[..index]
+    invariant if lines.size == 1 { lines[0] == words[..index] }
+    invariant if lines.size == 2 {
+      lines[0].size <= index and lines[1] == words[lines[0].size..index]
+    }
+
+    invariant every cut in 0..=words.size {
+      if is_good_break(words, cut) {
+        lines.size <= 1 or (lines.size == 2 and lines[0].size >= cut)
       }
+    }
+
+    spec start = if lines.size == 2 { lines[0].size } else { 0 }
+    prove every cut in 0..=words.size {
+      if is_good_break(words, cut) and (index < cut or cut <= start) {
+        words[start..index + 1].sum(one => one.size) <= 5
+      }
+    } by {
+      fits_beside_a_break(words, cut, start, index + 1)
+    }
+
+    prove if lines.last() is some(line) and lines.size <= 2 {
+      line + [word] == words[start..index + 1]
+    }
+
+    if edit lines.last() is some(line) and fits_on_a_line(line + [word]) {
+      line.push(word)
+    } else {
+      lines.push([word])
     }
   }
 
-  lines.chunks(2).map(pair => balanced(pair))
+  lines
+}
+
+proof fn fits_beside_a_break(words: [Word], cut: Int, start: Int, end: Int) {
+  require is_good_break(words, cut), 0 <= start <= end <= words.size, end <= cut or cut <= start
+
+  claim words[start..end].sum(word => word.size) <= 5
+}
+
+fn paired(lines: [Line]) -> List<Page> {
+  claim words_on(result) == words_in(lines)
+  claim result.size == lines.size.ceil_div(2)
+
+  var made = List<Page>()
+  for index in 0..lines.size.ceil_div(2) {
+    invariant made.size == index
+    invariant words_on(made) == words_in(lines[..min(2 * index, lines.size)])
+
+    made.push(balanced(lines[2 * index..min(2 * index + 2, lines.size)]))
+  }
+
+  made
 }
 
 // A word that's too long for a line is cut into nearly equal pieces.
 fn pieces(word: Word) -> List<Word> {
+  claim syllables_of(result) == word
+  claim if word.size <= 5 { result == [word] }
+
   count = word.size.ceil_div(max_syllables)
   List.filled_by(count, index => {
     copy word[(index * word.size).ceil_div(count)..((index + 1) * word.size).ceil_div(count)]
@@ -74,6 +180,8 @@ fn pieces(word: Word) -> List<Word> {
 // Puts the break between two lines where the wider is narrowest, so that they can be larger. That
 // never overfills one, since any line that fits is narrower than six syllables and a space.
 fn balanced(lines: [Line]) -> Page {
+  claim words_in(result.lines) == words_in(lines)
+
   words = lines.flat_map(line => line)
   if width(words) <= max_lone_line_width { return Page { lines: [words] } }
 
