@@ -33,6 +33,17 @@ test "it writes a phrase that's supplied" {
   expect main() == 0 and Stdout.out.contains("봄 바람")
 }
 
+test "it writes every part of every phrase, in the order that they're supplied" {
+  set_time_limit(120s)
+  run_as_written()
+  Env.arguments = ["가나다 그느드 기니디", "봄"]
+  Terminal.rows = 4  // There's less to draw.
+  Stdin.after(120s, "q")
+  expect main() == 0
+  places = ["가나다 그느드", "기니디", "봄"].filter_map(caption => Stdout.out.find_bytes(caption))
+  expect places.size == 3 and places.is_sorted()
+}
+
 test "a phrase that it can't write is refused before the screen is taken" {
   (text, message) = each(("봄 3월", "can't write 3"), (" ", "at least one Korean syllable"))
   Env.arguments = ["여름", text]

@@ -26,8 +26,15 @@ pub type Studio {
   // All that has been written of the page is legible, with the brush's reserve to spare.
   claim if @writing is some(writing) { not writing.is_whole() and writing.agrees_with(@stone, 0) }
 
+  // Only a tick moves the brush, touches the stone or passes a page's turn.
+  claim every method except [tick] {
+    identical((@writing, @stone, @next_page), old (@writing, @stone, @next_page))
+  }
+
 // With no pages, it tells the time.
 pub fn Studio.new(take pages: List<Page>) -> Studio {
+  claim result.pages == pages and result.next_page == 0 and result.tells_time == pages.is_empty()
+
   Studio { stone: Stone.new(), tells_time: pages.is_empty(), pages: Frozen.of(pages) }
 }
 
@@ -39,6 +46,28 @@ pub fn Studio.switch_text(edit self) {
 pub fn Studio.tick(edit self, now: TimeOfDay) {
   // A page begins only on a patch that has no water anywhere on it.
   claim if old @writing is none and @writing is some(begun) { @stone.has_no_water_in(begun.patch) }
+
+  // It begins as soon as that's so, from the first stroke of the page whose turn it is.
+  claim if old @writing is none {
+    spec due = layout.arrange(
+      if old @tells_time { clock.page(now) } else { @pages[old @next_page] },
+      old @half,
+    )
+    match @writing {
+      none => not @stone.has_no_water_in(due.patch)
+      some(begun) => begun.is_start_of(due)
+    }
+  }
+
+  // A supplied page's turn passes when it begins, and at no other time.
+  claim @next_page
+    == if old @writing is none and @writing is not none and not @tells_time {
+      (old @next_page + 1) % @pages.size
+    } else {
+      old @next_page
+    }
+
+  claim @tells_time == old @tells_time and @pages == old @pages
 
   // A page is never put aside for another, and gets further at every tick.
   claim if old @writing is some(earlier) and @writing is some(later) {

@@ -42,6 +42,15 @@ test "phrases are written in turn, and the time can come between them" {
   expect next_caption(edit studio) == "봄"
 }
 
+test "the parts of a long phrase are written in turn, and the time doesn't make it skip one" {
+  var studio = studio_with(["사랑해 고마워 행복해", "봄"])
+  expect next_caption(edit studio) == "사랑해 고마워"
+  studio.switch_text()
+  expect next_caption(edit studio) == "열두 시 정각"
+  studio.switch_text()
+  for caption in ["행복해", "봄", "사랑해 고마워"] { expect next_caption(edit studio) == caption }
+}
+
 test "a phrase waits for its own patch, and not for the rest of the stone" {
   var studio = studio_with(["가나다라", "고마워요", "물"])
   expect begin_next(edit studio) == 0
