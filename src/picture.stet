@@ -3,6 +3,7 @@ import colors { ColorSupport }
 import extra/tui { Color, Frame, Style }
 import ./geometry { Point, Rect }
 import ./petals { Petals }
+import ./pixels
 import ./sight { Sight }
 import ./stone
 import ./weather { Weather, max_level }
@@ -18,10 +19,13 @@ const petal_pink = Rgb { red: 250.0, green: 190.0, blue: 205.0 }
 // In the stone's cells.
 const petal_length = 4.4
 
+// Pixels this small, as on a terminal of 100 by 30, blur fewer strokes than those of 80 by 24.
+const fine_pixel = 1.6
+
 // How the water looks at a spot. Both go from 0 to 1.
 data Look { darkness: F64 = 0.0, shine: F64 = 0.0 }
 
-// Where the stone is among the pixels. It's as large as fits, and bare paving fills the rest.
+// Where the stone is among the pixels. Bare paving fills the rest.
 data Viewport { left: F64, top: F64, cells_per_pixel: F64 }
 
 pub fn draw(
@@ -31,7 +35,7 @@ pub fn draw(
   weather: Weather,
   palette: ColorSupport,
 ) {
-  viewport = Viewport.new(frame.columns, 2 * frame.rows)
+  viewport = Viewport.new(frame.columns, frame.rows)
   screen = Rect { left: 0.0, top: 0.0, right: F64(frame.columns), bottom: F64(2 * frame.rows) }
   centers = petals.places().map(percent => screen.place(percent))
   for row in 0..frame.rows {
@@ -51,13 +55,32 @@ pub fn draw(
   }
 }
 
-fn Viewport.new(width: Size, height: Size) -> Viewport {
-  cells_per_pixel = max(F64(stone.width) / F64(width), F64(stone.height) / F64(height))
+// The stone is as large as fits, unless that's only a little larger than on a terminal of 80 by 24.
+// Strokes are fitted to that terminal's pixels, and slightly finer ones would blur them.
+fn Viewport.new(columns: Size, rows: Size) -> Viewport {
+  (width, height) = (F64(columns), F64(2 * rows))
+  cells_per_pixel = max(F64(stone.width) / width, F64(stone.height) / height)
+  if fine_pixel < cells_per_pixel <= pixels.pixel { return Viewport.fitted(columns, rows) }
   Viewport {
-    left: (F64(stone.width) - F64(width) * cells_per_pixel) / 2.0,
-    top: (F64(stone.height) - F64(height) * cells_per_pixel) / 2.0,
+    left: (F64(stone.width) - width * cells_per_pixel) / 2.0,
+    top: (F64(stone.height) - height * cells_per_pixel) / 2.0,
     cells_per_pixel,
   }
+}
+
+// The same picture as on 80 by 24, with margins of whole characters.
+fn Viewport.fitted(columns: Size, rows: Size) -> Viewport {
+  Viewport {
+    left: -margin(columns, stone.width, pixels.pixel),
+    top: -margin(rows, stone.height, 2.0 * pixels.pixel),
+    cells_per_pixel: pixels.pixel,
+  }
+}
+
+// How many cells' worth of paving come before the stone, along one side of the frame.
+fn margin(characters: Size, cells: Size, cells_per_character: F64) -> F64 {
+  spare = F64(characters) - F64(cells) / cells_per_character
+  (spare / 2.0).floor() * cells_per_character
 }
 
 // Averages four spots in the pixel, so that a thin stroke can't fall between two pixels.

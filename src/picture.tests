@@ -65,6 +65,18 @@ test "on a wide frame the stone keeps its shape, in the middle" {
   expect shaded_rows(80_000, (120, 22))[0] == " ".repeat(40) + "█".repeat(40)
 }
 
+test "until a frame has 100 columns and 28 rows, it shows the same picture as one of 80 by 22" {
+  size = each((81, 22), (80, 23), (84, 24), (90, 28), (99, 60), (200, 27))
+  indent = " ".repeat((size.0 - 80) / 2)
+  expect shaded_rows(80_000, size) == shaded_rows(80_000, (80, 22)).map(row => indent + row)
+}
+
+test "from there on, the stone is as large as fits" {
+  (size, length) = each(((100, 28), 50), ((160, 44), 80), ((320, 88), 160))
+  rows = shaded_rows(80_000, size)
+  expect length <= rows[rows.size / 2].trim().char_count() <= length + 2
+}
+
 test "petals are pink" {
   runs = drawn(Stone.new(), (160, 44), :true_color).runs().flat_map(row => row)
   expect runs.any(run => run.style.color == :rgb(250, 190, 205))

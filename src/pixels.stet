@@ -3,7 +3,7 @@
 import ./block { Stroke }
 
 // The side of a pixel on that terminal.
-const pixel = 2.0
+pub const pixel = 2.0
 
 // A syllable is smaller than this only on a page where five share a line with two or more spaces.
 const small_side = 27.0

@@ -145,6 +145,13 @@ fn halves_of(char: Char, style: Style) -> (F64, F64) {
 // The column and the row of the pixel that shows a point of the stone.
 fn pixel_at(pixels: [List<F64>], point: Point) -> (Int, Int) {
   (width, height) = (F64(pixels[0].size), F64(pixels.size))
+
+  // Until the terminal has both 100 columns and 30 rows, a pixel is two cells.
+  if 80.0 <= width and 44.0 <= height and (width < 100.0 or height < 56.0) {
+    (left, top) = ((pixels[0].size - 80) / 2, (pixels.size - 44) / 4 * 2)
+    return (left + (point.x / 2.0).to_int_clamped(), top + (point.y / 2.0).to_int_clamped())
+  }
+
   scale = min(width / F64(stone.width), height / F64(stone.height))
   x = width / 2.0 + (point.x - F64(stone.width) / 2.0) * scale
   y = height / 2.0 + (point.y - F64(stone.height) / 2.0) * scale
@@ -208,8 +215,10 @@ test "every syllable with ㅑ or ㅕ shows two short strokes, on the most crowde
     var window = Window.new([syllables[first..first + 10].join(" ")])
     window.write_page()
 
-    // Just above 80 by 24, the pixels are hardly finer, and they cut across the stone's cells.
-    for size in [(80, 24), (83, 25), (84, 26)] { window.expect_none_blurred(size) }
+    // From 100 by 30, the pixels cut across the stone's cells, and at first are hardly finer.
+    for size in [(80, 24), (83, 25), (84, 26), (100, 30), (103, 31)] {
+      window.expect_none_blurred(size)
+    }
   }
 }
 
@@ -266,4 +275,24 @@ test "on 80 by 24 the ㅗ of 복 has its post, or the greeting would read 븍" {
   [post, _] = strokes.filter(stroke => stroke.letter is :flat(:o)) else panic("ㅗ has two strokes")
   (x, foot) = pixel_at(pixels, post.path[1])
   expect pixels[foot - 1][x] > pixels[foot - 1][x + 2] + 0.3
+}
+
+test "the ㅂ of 복 and 받 and the ㅁ of 많 are open from 80 by 24 up to 160 by 46" {
+  set_time_limit(120s)
+  palette = each(ColorSupport.true_color, :no_color)
+  var window = Window.new(["새해 복 많이 받으세요"])
+  window.write_page()
+  squares = layout.arrange(window.scene.studio.pages[0], :upper).squares
+  syllables = [2, 3, 5].map(index => {
+    squares[index].strokes().filter(stroke => stroke.path[0].y == stroke.path[1].y)
+  })
+
+  // The stone's size goes by the columns or by the rows, whichever leave less room.
+  sizes = List.filled_by(81, more => (80 + more, 25 + more * 11 / 40))
+    + List.filled_by(23, more => (81 + 4 * more, 24 + more))
+  for size in [(80, 24), (84, 26), (87, 27), (90, 30)] + sizes {
+    window.session.resize(size)
+    pixels = window.pixels(palette)
+    for bars in syllables { expect are_seen_as_two(pixels, bars[0], bars[1]) }
+  }
 }
