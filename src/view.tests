@@ -103,8 +103,20 @@ test "the writing carries on through a resize" {
 
 // Writes the next page without drawing it, and stops at the tick when it's whole.
 fn Window.write_page(edit self) {
+  steady = @scene.studio.weather
+  @write_page_in(_ => steady)
+}
+
+// `weather_at` is given the number of ticks since the page began.
+fn Window.write_page_in(edit self, weather_at: fn(Int) -> weather.Weather) {
+  @scene.studio.weather = weather_at(0)
   while @scene.studio.writing is none { @scene.tick(noon) }
-  while @scene.studio.writing is not none { @scene.tick(noon) }
+  var ticks = 0
+  while @scene.studio.writing is not none {
+    ticks += 1
+    @scene.studio.weather = weather_at(ticks)
+    @scene.tick(noon)
+  }
 
   // A petal could hide a stroke.
   while @scene.petals.places().any(petal => -3.0 < petal.x < 103.0) { @scene.petals.blow(4) }
@@ -226,6 +238,16 @@ data Drawn { initial: Initial, is_ya: Bool, final: Final, has_space: Bool }
 type DrawnPhrase = List<Drawn> where 1 <= it.size <= 10
 type Extra = Int where 0 <= it <= 40
 
+fn text_of(drawn: DrawnPhrase) -> Text {
+  var text = ""
+  for Drawn { initial, is_ya, final, has_space } in drawn {
+    text.push_char(Syllable { initial, medial: if is_ya { :ya } else { :yeo }, final }.symbol())
+    if has_space { text.add(" ") }
+  }
+
+  text
+}
+
 test "ㅑ and ㅕ show two short strokes on any page, in any steady weather, from 80 by 24 up" (
   drawn: DrawnPhrase,
   steady: weather.Weather,
@@ -233,17 +255,41 @@ test "ㅑ and ㅕ show two short strokes on any page, in any steady weather, fro
   more_rows: Extra,
 ) {
   set_time_limit(120s)
-  var text = ""
-  for Drawn { initial, is_ya, final, has_space } in drawn {
-    text.push_char(Syllable { initial, medial: if is_ya { :ya } else { :yeo }, final }.symbol())
-    if has_space { text.add(" ") }
-  }
-
-  var window = Window.new([text])
+  var window = Window.new([text_of(drawn)])
   window.scene.studio.weather = steady
   window.write_page()
   window.expect_none_blurred((80, 24))
   window.expect_none_blurred((80 + more_columns, 24 + more_rows))
+}
+
+test "ㅑ and ㅕ show two short strokes on any page, however the weather changes" (
+  drawn: DrawnPhrase,
+  first: weather.Weather,
+  later: List<weather.Weather>,
+  more_columns: Extra,
+  more_rows: Extra,
+) {
+  set_time_limit(120s)
+  spells = [first] + later
+  var window = Window.new([text_of(drawn)])
+  window.write_page_in(ticks => spells[ticks / 60 % spells.size])
+  window.expect_none_blurred((80, 24))
+  window.expect_none_blurred((100 + more_columns, 30 + more_rows))
+}
+
+// A turn to fierce leaves the first strokes faint, and one to mild leaves them wide and wet.
+test "ㅑ and ㅕ show two short strokes if the weather turns from one extreme to the other" {
+  set_time_limit(120s)
+  text = each("안녕하세요", "녕 뺣 곁 향 폈 뾟 뾟 뾟 뼗 얇")
+  (from, to) = each((0, max_level), (max_level, 0))
+  turn = each(1, 60, 120, 200, 300, 450, 600)
+  var window = Window.new([text])
+  window.write_page_in(ticks => {
+    level = if ticks < turn { from } else { to }
+    weather.Weather { sun: level, breeze: level }
+  })
+
+  for size in [(80, 24), (100, 30)] { window.expect_none_blurred(size) }
 }
 
 test "ㅒ and ㅖ show two short strokes as well" {
