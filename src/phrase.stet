@@ -65,6 +65,14 @@ pub fn read_words(text: Str) -> List<Word> {
       and every index, word in result { spells(word, typed[index].char_list()) }
   }
 
+  // Nothing else is refused.
+  claim if fails {
+    spec typed = unicode.words(unicode.nfc(text))
+    typed.is_empty() or any word in typed {
+      any char in word.char_list() { char is not '가'..='힣' }
+    }
+  }
+
   var words = List<Word>()
   for word in unicode.words(unicode.nfc(text)) {
     words.push(
@@ -81,6 +89,8 @@ pub fn pages(text: Str) -> List<Page> {
   claim if succeeds {
     syllables_of(words_on(result)) == syllables_of(read_words(text))
   }
+
+  claim if read_words(text) succeeds { succeeds }
 
   // A phrase that fits on two lines is one page.
   claim if succeeds and can_break_in_two(read_words(text)) { result.size == 1 }

@@ -18,12 +18,28 @@ pub fn Sight.at(self, x: Column, y: Row) -> Cell { @cells[y * stone.width + x] }
 
 // Call this after each tick.
 pub fn Sight.catch_up(edit self, slab: Stone) {
+  // No cell is shown drier than it is, so a stroke that's legible on the stone is on the screen.
+  claim every x: Column, y: Row { @at(x, y).water() >= slab.at(x, y).water() }
+
   @band = (@band + 1) % band_count
   for y in 0..stone.height {
+    invariant is_as_wet_before(@cells, slab, y * stone.width)
+
     is_due = y * band_count / stone.height == @band
     for x in 0..stone.width {
+      invariant is_as_wet_before(@cells, slab, y * stone.width + x)
+
       edit seen = @cells[y * stone.width + x]
       if is_due or slab.at(x, y).water() > seen.water() { seen = slab.at(x, y) }
+    }
+  }
+}
+
+spec fn is_as_wet_before(seen: [Cell], slab: Stone, end: Int) -> Bool {
+  every x: Column, y: Row {
+    index = y * stone.width + x
+    if index < end {
+      seen.get(index) is some(cell) and cell.water() >= slab.at(x, y).water()
     }
   }
 }
