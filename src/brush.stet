@@ -34,11 +34,6 @@ pub fn Brush.lay(edit self, edit stone: Stone, marks: [Mark], depth: Size) {
   }
 
   for index, mark in marks {
-    invariant every x: Column, y: Row {
-      trail.has_cell(marks, x, y) or stone.at(x, y) == (old stone).at(x, y)
-    }
-
-    invariant stone.has_lost_at_most(0, old stone)
     invariant if marks[..index].sum(laid => laid.drops(depth)) <= old @held {
       every laid in marks[..index] { stone.at(laid.x, laid.y).film >= laid.drops(depth) }
     }

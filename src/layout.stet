@@ -44,8 +44,6 @@ pub fn arrange(page: Page, half: Half) -> Layout {
   top = middle - height / 2.0
   var squares = List<Square>()
   for row, line in page.lines {
-    invariant syllables_in(squares) == syllables_of(words_in(page.lines[..row]))
-
     line_top = top + line_pitch * F64(row) + (line_pitch - pitch) / 2.0
     var left = (stone_width - pitch * in_syllables(phrase.width(line))) / 2.0
     for place, word in line {

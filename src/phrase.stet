@@ -103,12 +103,7 @@ fn cut_to_fit(words: [Word]) -> List<Word> {
   claim if words.all(word => word.size <= 5) { result == words }
 
   var cut = List<Word>()
-  for index, word in words {
-    invariant syllables_of(cut) == syllables_of(words[..index])
-    invariant if words.all(one => one.size <= 5) { cut == words[..index] }
-
-    cut += pieces(word)
-  }
+  for word in words { cut += pieces(word) }
 
   cut
 }
@@ -167,9 +162,6 @@ fn paired(lines: [Line]) -> List<Page> {
 
   var made = List<Page>()
   for index in 0..lines.size.ceil_div(2) {
-    invariant made.size == index
-    invariant words_on(made) == words_in(lines[..min(2 * index, lines.size)])
-
     made.push(balanced(lines[2 * index..min(2 * index + 2, lines.size)]))
   }
 

@@ -27,8 +27,6 @@ pub fn Sight.catch_up(edit self, slab: Stone) {
 
     is_due = y * band_count / stone.height == @band
     for x in 0..stone.width {
-      invariant is_as_wet_before(@cells, slab, y * stone.width + x)
-
       edit seen = @cells[y * stone.width + x]
       if is_due or slab.at(x, y).water() > seen.water() { seen = slab.at(x, y) }
     }

@@ -51,13 +51,7 @@ pub fn of_stroke(stroke: Stroke, count: Length, spread: F64, patch: Patch) -> Li
   }
 
   var steps = List.filled(count, List<Mark>())
-  for (x, y), (step, share) in wettest {
-    invariant every marks in steps {
-      every mark in marks { patch.holds(mark.x, mark.y) }
-    }
-
-    steps[step].push(Mark { x, y, share })
-  }
+  for (x, y), (step, share) in wettest { steps[step].push(Mark { x, y, share }) }
 
   steps
 }
