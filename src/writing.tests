@@ -147,6 +147,23 @@ test "one dip is enough for the wettest stroke of any syllable, at the least and
   expect most <= brush.capacity * 9 / 10
 }
 
+// test/every_page.stet relies on this, and tries only a rush.
+test "no touch wets a cell that a rush doesn't, or gives it a greater share" (
+  syllable: hangul.Syllable,
+  touch: Touch,
+) {
+  page = layout_of(each("가 나 다 라 마 바 사 아 자 차", "가"))
+  for stroke in block.strokes(syllable, page.squares[0].rect) {
+    widest = shares_of(stroke, pacing.rush, page.patch)
+    for cell, share in shares_of(stroke, touch, page.patch) { expect share <= widest[cell] }
+  }
+}
+
+fn shares_of(stroke: Stroke, touch: Touch, patch: Patch) -> Map<(Int, Int), Int> {
+  steps = trail.of_stroke(stroke, trail.step_count(stroke), touch.spread(), patch)
+  Map.of(steps.flat_map(marks => marks), mark => ((Int(mark.x), Int(mark.y)), Int(mark.share)))
+}
+
 test "the brush dips when it needs to, and more often when it writes heavily" {
   page = layout_of("열한 시 오십구 분")
   (mild, fierce) = (write(page, _ => mildest), write(page, _ => fiercest))

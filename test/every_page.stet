@@ -3,6 +3,7 @@
 //
 // It's a script because it's too much work for a test, which is built without optimizing.
 import cores
+import error
 import /src/block { Stroke }
 import /src/geometry { Point, Rect }
 import /src/hangul { Final, Initial, Medial, Syllable }
@@ -116,7 +117,7 @@ fn check_spot(spot: Spot, syllables: [Syllable]) -> List<Length> {
       var key: List<u64> = [stroke.radius.bits(), if stroke.is_sweep { 1 } else { 0 }]
       for point in stroke.path { key.extend([point.x.bits(), point.y.bits()]) }
       if checked.add(key) and fault_in(stroke, spot) is some(fault) {
-        panic("a stroke of {stroke.letter.symbol()} in {syllable.symbol()} {fault}, at {spot}")
+        fail error.other("{stroke.letter.symbol()} in {syllable.symbol()} {fault}, at {spot}")
       }
     }
   }
@@ -130,7 +131,9 @@ fn main() {
   slowest = Map.of_pairs(cores.map(spots, spot => ("{spot.rect}", check_spot(spot, syllables))))
   for page in layouts {
     lengths = page.squares.flat_map(square => slowest["{square.rect}"])
-    if not pacing.can_finish(lengths, rush.reserve()) { panic("too long to rush: {page.squares}") }
+    if not pacing.can_finish(lengths, rush.reserve()) {
+      fail error.other("{page} is too long to rush")
+    }
   }
 
   Console.print("{syllables.size} syllables in {spots.size} squares of {layouts.size} layouts")
