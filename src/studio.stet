@@ -28,7 +28,7 @@ pub type Studio {
 
   // Only a tick moves the brush, touches the stone or passes a page's turn.
   claim every method except [tick] {
-    identical((@writing, @stone, @next_page), old (@writing, @stone, @next_page))
+    identical((@writing, @stone, @pages, @next_page), old (@writing, @stone, @pages, @next_page))
   }
 
 // With no pages, it tells the time.
