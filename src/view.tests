@@ -342,3 +342,24 @@ test "the ㅂ of 복 and 받 and the ㅁ of 많 are open from 80 by 24 up to 160
     for bars in syllables { expect are_seen_as_two(pixels, bars[0], bars[1]) }
   }
 }
+
+test "without color, the ㅗ of 회 has its post, or 회사 would read 희사" {
+  var window = Window.new(["우리 회사 이야기"])
+  window.write_page()
+  pixels = window.pixels(:no_color)
+  strokes = layout.arrange(window.scene.studio.pages[0], :upper).squares[2].strokes()
+  [post, _] = strokes.filter(stroke => stroke.letter is :flat(:o)) else panic("ㅗ has two strokes")
+  (x, foot) = pixel_at(pixels, post.path[1])
+  expect pixels[foot - 1][x - 1..=x + 1].any(dark => dark > 0.3)
+}
+
+test "without color, the ㅊ of 좇 has its top stroke, or it would read as ㅈ" {
+  var window = Window.new(["좇 아 가 는 길 위에 핀 꽃"])
+  window.scene.studio.weather = weather.Weather { sun: 2, breeze: 0 }
+  window.write_page()
+  pixels = window.pixels(:no_color)
+  strokes = layout.arrange(window.scene.studio.pages[0], :upper).squares[0].strokes()
+  top = strokes.first_where(stroke => stroke.letter is :consonant(:chieut)) else panic("no ㅊ")
+  (x, y) = pixel_at(pixels, top.path[0].toward(top.path[1], 0.5))
+  expect pixels[y][x] > 0.3
+}
