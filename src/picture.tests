@@ -61,6 +61,29 @@ test "without colors, a thin stroke between two rows of characters keeps its pla
   expect rows[9].trim() == "▄".repeat(40) and rows[10].trim() == "▀".repeat(40)
 }
 
+// Wets one row of cells, or one column, for a length of eight.
+fn pour_line(edit slab: Stone, is_level: Bool, at: Int, drops: Size) {
+  for along in 40..48 {
+    if is_level { slab.pour(along, at, drops) } else { slab.pour(at, along, drops) }
+  }
+}
+
+test "the thinnest stroke that's legible on the stone is shown, wherever it falls and beside any" {
+  set_time_limit(120s)
+  (size, is_level) = (each((80, 22), (100, 28), (103, 29), (130, 36)), each(true, false))
+  palette = each(ColorSupport.true_color, :ansi256, :no_color)
+  for at in 40..48 {
+    for heavy in [at - 4, at + 3, at + 30] {
+      var slab = Stone.new()
+      for line in [heavy, heavy + 1] { pour_line(edit slab, is_level, line, 200_000) }
+      without = drawn(slab, size, palette).runs()
+      pour_line(edit slab, is_level, at, pacing.legible_depth)
+      is_shown = drawn(slab, size, palette).runs() != without
+      expect is_shown
+    }
+  }
+}
+
 test "on a wide frame the stone keeps its shape, in the middle" {
   expect shaded_rows(80_000, (120, 22))[0] == " ".repeat(40) + "█".repeat(40)
 }

@@ -144,6 +144,11 @@ fn halves_of(char: Char, style: Style) -> (F64, F64) {
     return (F64(upper), F64(lower))
   }
 
+  // The last 24 of the 256 colors are even steps of gray.
+  if style.color is :numbered(upper) and style.background is :numbered(lower) {
+    return (8.0 + 10.0 * F64(upper - 232), 8.0 + 10.0 * F64(lower - 232))
+  }
+
   match char {
     '▀' => (0.0, 1.0)
     '▄' => (1.0, 0.0)
@@ -362,4 +367,64 @@ test "without color, the ㅊ of 좇 has its top stroke, or it would read as ㅈ"
   top = strokes.first_where(stroke => stroke.letter is :consonant(:chieut)) else panic("no ㅊ")
   (x, y) = pixel_at(pixels, top.path[0].toward(top.path[1], 0.5))
   expect pixels[y][x] > 0.3
+}
+
+// Whether the pixel at a point, or one within a cell of it, is plainly darker than bare stone.
+fn is_dark_near(pixels: [List<F64>], point: Point) -> Bool {
+  [(-1.0, -1.0), (1.0, -1.0), (0.0, 0.0), (-1.0, 1.0), (1.0, 1.0)].any(((right, down)) => {
+    (x, y) = pixel_at(pixels, Point { x: point.x + right, y: point.y + down })
+    pixels.get(y) is some(row) and row.get(x) is some(dark) and dark > 0.15
+  })
+}
+
+// Whether a stroke is seen for four fifths of its length. Its very tip may be too fine.
+fn is_seen(pixels: [List<F64>], stroke: Stroke) -> Bool {
+  var seen = 0.0, unseen = 0.0
+  for index in 1..stroke.path.size {
+    (from, to) = (stroke.path[index - 1], stroke.path[index])
+    for part in 0..8 {
+      if is_dark_near(pixels, from.toward(to, (F64(part) + 0.5) / 8.0)) {
+        seen += from.distance_to(to)
+      } else {
+        unseen += from.distance_to(to)
+      }
+    }
+  }
+
+  seen >= 4.0 * unseen
+}
+
+// The syllables of the page that's on the screen which lack a stroke, or a part of one.
+fn Window.broken(edit self, palette: ColorSupport) -> Text {
+  pixels = @pixels(palette)
+  var found = ""
+  for square in layout.arrange(@scene.studio.pages[0], :upper).squares {
+    if not square.strokes().all(stroke => is_seen(pixels, stroke)) {
+      found.push_char(square.syllable.symbol())
+    }
+  }
+
+  found
+}
+
+data Spaced { syllable: Syllable, has_space: Bool }
+
+test "every stroke of a whole page is on the screen, in any weather and colors, from 80 by 24 up" (
+  spaced: [Spaced; 10],
+  first: weather.Weather,
+  later: List<weather.Weather>,
+  more_columns: Extra,
+  more_rows: Extra,
+) {
+  set_time_limit(120s)
+  text = spaced.map(one => "{one.syllable.symbol()}" + if one.has_space { " " } else { "" })
+  spells = [first] + later
+  var window = Window.new([text.join("")])
+  window.write_page_in(ticks => spells[ticks / 60 % spells.size])
+  for size in [(80, 24), (100 + more_columns, 30 + more_rows)] {
+    window.session.resize(size)
+    for palette in [ColorSupport.true_color, :ansi256, :no_color] {
+      expect window.broken(palette) == ""
+    }
+  }
 }
