@@ -25,6 +25,12 @@ const fine_pixel = 1.6
 // How the water looks at a spot. Both go from 0 to 1.
 data Look { darkness: F64 = 0.0, shine: F64 = 0.0 }
 
+// A pixel as it's shown without color. One that has the middle of a stroke is never left bare.
+data Ink { darkness: F64, has_stroke: Bool }
+
+// The middle of a stroke is darker by at least this much than the stone on both sides of it.
+const stroke_contrast = 0.15
+
 // Where the stone is among the pixels. Bare paving fills the rest.
 data Viewport { left: F64, top: F64, cells_per_pixel: F64 }
 
@@ -49,7 +55,9 @@ pub fn draw(
         style = Style { color: top.shown_in(palette), background: bottom.shown_in(palette) }
         frame.put(x, row, "▀", style)
       } else {
-        frame.put(x, row, shading(upper.darkness, lower.darkness), Style {})
+        (top, bottom) =
+          (viewport.ink(sight, upper, x, 2 * row), viewport.ink(sight, lower, x, 2 * row + 1))
+        frame.put(x, row, shading(top, bottom), Style {})
       }
     }
   }
@@ -85,12 +93,38 @@ fn margin(characters: Size, cells: Size, cells_per_character: F64) -> F64 {
 
 // Averages four spots in the pixel, so that a thin stroke can't fall between two pixels.
 fn Viewport.look(self, sight: Sight, x: Int, y: Int) -> Look {
-  (left, top) = (@left + F64(x) * @cells_per_pixel, @top + F64(y) * @cells_per_pixel)
-  (near, far) = (0.25 * @cells_per_pixel, 0.75 * @cells_per_pixel)
-  upper =
-    look_at(sight, left + near, top + near).toward(look_at(sight, left + far, top + near), 0.5)
-  lower = look_at(sight, left + near, top + far).toward(look_at(sight, left + far, top + far), 0.5)
+  (left, top) = (2 * x, 2 * y)
+  upper = @spot(sight, left, top).toward(@spot(sight, left + 1, top), 0.5)
+  lower = @spot(sight, left, top + 1).toward(@spot(sight, left + 1, top + 1), 0.5)
   upper.toward(lower, 0.5)
+}
+
+// Here x and y count spots, of which there are two to a pixel each way.
+fn Viewport.spot(self, sight: Sight, x: Int, y: Int) -> Look {
+  side = @cells_per_pixel / 2.0
+  look_at(sight, @left + (F64(x) + 0.5) * side, @top + (F64(y) + 0.5) * side)
+}
+
+// `look` is that of the pixel at x and y.
+fn Viewport.ink(self, sight: Sight, look: Look, x: Int, y: Int) -> Ink {
+  has_stroke = look.darkness > 0.0 and any column in 2 * x..2 * x + 2 {
+    any row in 2 * y..2 * y + 2 {
+      is_middle_of_stroke(step => @spot(sight, column + step, row).darkness)
+        or is_middle_of_stroke(step => @spot(sight, column, row + step).darkness)
+    }
+  }
+
+  Ink { darkness: look.darkness, has_stroke }
+}
+
+// Whether a spot is the darkest of a stroke that crosses a line of spots. `darkness_at` is given
+// the steps from it along that line. Of two that are as dark, the first is the middle.
+fn is_middle_of_stroke(darkness_at: fn(Int) -> F64) -> Bool {
+  (before, here, after) = (darkness_at(-1), darkness_at(0), darkness_at(1))
+  before < here
+    and here >= after
+    and here - min(before, darkness_at(-2)) > stroke_contrast
+    and here - min(after, darkness_at(2)) > stroke_contrast
 }
 
 // Blends the four cells around a point, so that strokes stay smooth on a large terminal.
@@ -150,13 +184,17 @@ fn Rgb.shown_in(self, palette: ColorSupport) -> Color {
 fn channel(value: F64) -> u8 { u8(value.to_int_clamped(0, 255)) }
 
 // Shows the water by characters alone, for a terminal with few colors or none.
-fn shading(upper: F64, lower: F64) -> Str {
-  // A stroke that straddles two characters is half as dark in each, and a shade would smear it.
-  if max(upper, lower) > 0.33 and min(upper, lower) < 0.6 * max(upper, lower) {
-    return if upper > lower { "▀" } else { "▄" }
-  }
+fn shading(upper: Ink, lower: Ink) -> Str {
+  if stands_alone(upper, lower) { return "▀" }
+  if stands_alone(lower, upper) { return "▄" }
+  lightest = if upper.has_stroke or lower.has_stroke { 1 } else { 0 }
+  [" ", "░", "▒", "▓", "█"][((upper.darkness + lower.darkness) * 3.0).to_int_clamped(lightest, 4)]
+}
 
-  [" ", "░", "▒", "▓", "█"][((upper + lower) * 3.0).to_int_clamped(0, 4)]
+// Whether one half of a character is drawn solid, and the other bare. A stroke that straddles two
+// characters is half as dark in each, and a shade would smear it.
+fn stands_alone(half: Ink, other: Ink) -> Bool {
+  half.darkness > 0.33 and other.darkness < 0.6 * half.darkness and not other.has_stroke
 }
 
 fn mix(from: F64, to: F64, fraction: F64) -> F64 { from + (to - from) * fraction }
