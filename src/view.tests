@@ -428,3 +428,11 @@ test "every stroke of a whole page is on the screen, in any weather and colors, 
     }
   }
 }
+
+test "별 doesn't read as 벌 if the breeze drops with a petal on it" {
+  var window = Window.new(["봄 비 눈 꽃 달 별 산 강 숲 길"])
+  for _ in 0..100 { window.scene.tick(noon) }
+  _ = window.after_keys("\x1b[D")
+  while window.scene.studio.writing is not none { window.scene.tick(noon) }
+  expect window.blurred(:true_color) == ""
+}
