@@ -105,6 +105,28 @@ test "petals are pink" {
   expect runs.any(run => run.style.color == :rgb(250, 190, 205))
 }
 
+type Gusts = Int where 0 <= it <= 5000
+
+test "wherever the petals lie, they hide none of the thinnest legible stroke" (gusts: Gusts) {
+  set_time_limit(120s)
+
+  // Such a stroke goes through every pixel.
+  var slab = Stone.new(), petals = Petals.new()
+  for y in 0..stone.height by 2 {
+    for x in 0..stone.width { slab.pour(x, y, pacing.legible_depth) }
+  }
+
+  for _ in 0..gusts { petals.blow(2) }
+  for size in [(80, 22), (100, 28)] {
+    for palette in [ColorSupport.true_color, :ansi256] {
+      var frame = Frame.new(size)
+      draw(edit frame, Sight.of(slab), petals, Weather {}, palette)
+      is_unchanged = frame.runs() == drawn(slab, size, palette).runs()
+      expect is_unchanged
+    }
+  }
+}
+
 test "a frame of any size can be drawn" {
   size = (each(0, 1, 33, 250), each(0, 1, 70))
   expect drawn(stone_with_bar(80_000), size, each(ColorSupport.all)).columns == size.0

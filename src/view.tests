@@ -117,9 +117,6 @@ fn Window.write_page_in(edit self, weather_at: fn(Int) -> weather.Weather) {
     @scene.studio.weather = weather_at(ticks)
     @scene.tick(noon)
   }
-
-  // A petal could hide a stroke.
-  while @scene.petals.places().any(petal => -3.0 < petal.x < 103.0) { @scene.petals.blow(4) }
 }
 
 // How dark each pixel of the picture is, row by row, from 0 for bare stone to 1 for black.
