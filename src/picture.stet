@@ -19,6 +19,9 @@ const petal_pink = Rgb { red: 250.0, green: 190.0, blue: 205.0 }
 // In the stone's cells.
 const petal_length = 4.4
 
+// A pixel with any legible stroke in it is darker than this.
+const barely_damp = 0.1
+
 // Pixels this small, as on a terminal of 100 by 30, blur fewer strokes than those of 80 by 24.
 const fine_pixel = 1.6
 
@@ -49,9 +52,8 @@ pub fn draw(
       upper = viewport.look(sight, x, 2 * row)
       lower = viewport.look(sight, x, 2 * row + 1)
       if palette is :true_color | :ansi256 {
-        top = viewport.under_petals(pixel(upper, x, 2 * row, weather), centers, x, 2 * row)
-        bottom =
-          viewport.under_petals(pixel(lower, x, 2 * row + 1, weather), centers, x, 2 * row + 1)
+        top = viewport.color(upper, centers, x, 2 * row, weather)
+        bottom = viewport.color(lower, centers, x, 2 * row + 1, weather)
         style = Style { color: top.shown_in(palette), background: bottom.shown_in(palette) }
         frame.put(x, row, "▀", style)
       } else {
@@ -150,6 +152,12 @@ fn look_of(sight: Sight, x: Int, y: Int) -> Look {
 
 // Rises from 0 toward 1, and is a half at `half` drops.
 fn saturation(drops: Int, half: F64) -> F64 { F64(drops) / (F64(drops) + half) }
+
+// Petals pass behind the writing, since one is large enough to hide a short stroke.
+fn Viewport.color(self, look: Look, centers: [Point], x: Int, y: Int, weather: Weather) -> Rgb {
+  color = pixel(look, x, y, weather)
+  if look.darkness > barely_damp { color } else { @under_petals(color, centers, x, y) }
+}
 
 fn pixel(look: Look, x: Int, y: Int, weather: Weather) -> Rgb {
   lit = stone_in_shade.toward(stone_in_sun, F64(weather.sun) / F64(max_level))
