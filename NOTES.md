@@ -1,7 +1,16 @@
 # Notes
 
 ## Open questions
-None.
+1. Should a word of more than five syllables stay together where it can? Its pieces count as words,
+   so "여러분 안녕하십니까" is written as 여러분 안녕하, and once that has dried, 십니까. The caption
+   also has a space at the cut, as in 안녕하 십니까. A part could instead end before such a word, and
+   the caption could keep the spelling.
+2. Is it enough that README.md lists the strokes that can run together? At 80 by 24, 빼 and the ㅎ of
+   흙 blur even on a line of three, and at any size the short stroke of ㅝ in 훨 lies against the ㄹ.
+   The alternatives are a finer brush, or fewer syllables on a line.
+3. May the clock fall minutes behind? If the weather drops from 4 and 4 to 0 and 0 during the
+   writing, the stone can take over three minutes to dry, and the old time fades on it until then.
+   The stone could instead dry faster once a page has been whole for a while.
 
 ## Rules that must always hold
 1. Each syllable is split into exactly its own letters.
@@ -29,6 +38,8 @@ None.
 - In steady weather, the brush aims for a phrase to stay whole for 15 seconds. If the weather turns
   fierce as it writes, the phrase may be whole only for a moment.
 - The sun and the breeze each go from 0 to 4, and start at 2 and 1. The stone dries even at 0.
+- A few petals blow across the stone to show the breeze, and lie still when it's 0. They pass behind
+  the writing, and aren't drawn without color.
 - ㅈ has two strokes and ㅊ three, as they do in handwriting.
 - Resizing the terminal doesn't disturb the water. If the terminal is slow, or the program is
   suspended, the brush and the drying are held up alike.
