@@ -23,6 +23,24 @@ test "a line holds five syllables, however many spaces stand between them" {
   expect broken("사랑해 고마워 행복해") == "사랑해/고마워|행복해"
 }
 
+test "a word of up to ten syllables isn't torn between two parts" {
+  (text, parts) = each(
+    ("여러분 안녕하십니까", "여러분|안녕하/십니까"),
+    ("안녕하십니까 여러분", "안녕하/십니까|여러분"),
+    ("진심으로 감사드립니다", "진심으로|감사드/립니다"),
+    ("생일 축하드립니다", "생일 축하드/립니다"),
+    ("안녕하십니까 손님", "안녕하/십니까 손님"),
+    ("봄 비 눈 꽃 달 별 안녕하십니까", "봄 비 눈/꽃 달 별|안녕하/십니까"),
+    ("가 나다라마바사아자차", "가|나다라마바/사아자차"),
+  )
+  expect broken(text) == parts
+}
+
+test "a longer word is shared among parts" {
+  expect broken("봄 가나다라마바사아자차카") == "봄 가나다라/마바사아|자차카"
+  expect broken("여러분 가나다라마바사아자차카 봄") == "여러분/가나다라|마바사아/자차카 봄"
+}
+
 test "anything but syllables and spaces is refused" {
   expect pages("") fails Problem.blank
   expect pages("  ") fails Problem.blank
