@@ -43,6 +43,13 @@ spec fn is_good_break(words: [Word], cut: Int) -> Bool {
     and words[cut..].sum(word => word.size) <= 5
 }
 
+// Whether stopping after `count` syllables would leave a word of up to ten half written.
+spec fn tears_a_word(words: [Word], count: Int) -> Bool {
+  any index, word in words {
+    word.size <= 10 and 0 < count - syllables_of(words[..index]).size < word.size
+  }
+}
+
 pub fn Page.syllables(self) -> List<Syllable> {
   @lines.flat_map(line => line.flat_map(word => word))
 }
@@ -94,6 +101,13 @@ pub fn pages(text: Str) -> List<Page> {
 
   // A phrase that fits on two lines is one page.
   claim if succeeds and can_break_in_two(read_words(text)) { result.size == 1 }
+
+  // So is a word of up to ten syllables, wherever it stands.
+  claim if succeeds {
+    every end in 0..=result.size {
+      not tears_a_word(read_words(text), syllables_of(words_on(result[..end])).size)
+    }
+  }
 
   paired(filled_lines(cut_to_fit(read_words(text))))
 }

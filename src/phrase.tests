@@ -90,6 +90,16 @@ test "however a phrase is spaced, each part takes as many words as two lines hol
   }
 }
 
+test "however a phrase is spaced, a word of up to ten syllables is on the stone all at once" {
+  for text in spacings(each(1..=13)) {
+    parts = pages(text).map(page => page.syllables())
+    for word in read_words(text).filter(one => one.size <= 10) {
+      // No syllable comes twice in these phrases.
+      expect parts.any(part => word.all(syllable => part.has(syllable)))
+    }
+  }
+}
+
 test "however a phrase is spaced, its lines break where they can be largest" {
   for page in spacings(each(1..=10)).flat_map(text => pages(text)) {
     (words, count) = (words_of(page), page.syllables().size)
