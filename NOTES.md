@@ -1,14 +1,10 @@
 # Notes
 
 ## Open questions
-1. Should a word of more than five syllables stay together where it can? Its pieces count as words,
-   so "여러분 안녕하십니까" is written as 여러분 안녕하, and once that has dried, 십니까. The caption
-   also has a space at the cut, as in 안녕하 십니까. A part could instead end before such a word, and
-   the caption could keep the spelling.
-2. Is it enough that README.md lists the strokes that can run together? At 80 by 24, 빼 and the ㅎ of
+1. Is it enough that README.md lists the strokes that can run together? At 80 by 24, 빼 and the ㅎ of
    흙 blur even on a line of three, and at any size the short stroke of ㅝ in 훨 lies against the ㄹ.
    The alternatives are a finer brush, or fewer syllables on a line.
-3. May the clock fall minutes behind? If the weather drops from 4 and 4 to 0 and 0 during the
+2. May the clock fall minutes behind? If the weather drops from 4 and 4 to 0 and 0 during the
    writing, the stone can take over three minutes to dry, and the old time fades on it until then.
    The stone could instead dry faster once a page has been whole for a while.
 
@@ -21,7 +17,7 @@
 6. A phrase that fits on two lines of five syllables is on the stone all at once, and is whole before
    any stroke of it dries, whatever I do to the sun and the breeze. So is each part of a longer one.
 7. However a phrase is broken into lines and parts, every syllable of it is written once, in order,
-   and inside the stone.
+   and inside the stone. A word of up to ten syllables is on the stone all at once.
 8. From 80 columns by 24 rows up, once a phrase is whole, the two short strokes of ㅕ and of ㅑ are
    seen as two, with plainly lighter stone between them, also above a final consonant.
 
@@ -31,8 +27,10 @@
 - The time and the phrases are written again and again, each time as soon as their patch is dry.
 - A page's patch is the rectangle around it. A line of four or five syllables needs only half of the
   stone, and pages take the upper and lower halves in turn, so one can begin while another dries.
-- Lines break at spaces. A word of more than five syllables is cut into nearly equal pieces, which
-  then count as words, whatever stands beside them.
+- Lines break at spaces. A word of more than five syllables is cut into nearly equal pieces,
+  whatever stands beside it. If there are two, the first ends a part's upper line and the second
+  begins its lower, so a part that can't take both ends before the word. If there are more, they
+  count as words.
 - A phrase or a part takes one line if it has up to four syllables, or five with at most one space.
   Otherwise it takes two, broken where the wider is narrowest, and in a tie the first is the longer.
 - In steady weather, the brush aims for a phrase to stay whole for 15 seconds. If the weather turns

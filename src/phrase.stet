@@ -30,7 +30,9 @@ pub spec fn syllables_of(words: [Word]) -> [Syllable] { words.flat_map(word => w
 
 pub spec fn words_in(lines: [Line]) -> [Word] { lines.flat_map(line => line) }
 
-spec fn words_on(pages: [Page]) -> [Word] { pages.flat_map(page => words_in(page.lines)) }
+spec fn syllables_on(pages: [Page]) -> [Syllable] {
+  pages.flat_map(page => syllables_of(words_in(page.lines)))
+}
 
 // Whether some space leaves five syllables at most on each side.
 spec fn can_break_in_two(words: [Word]) -> Bool {
@@ -48,6 +50,11 @@ spec fn tears_a_word(words: [Word], count: Int) -> Bool {
   any index, word in words {
     word.size <= 10 and 0 < count - syllables_of(words[..index]).size < word.size
   }
+}
+
+// Whether no page begins in the middle of such a word.
+spec fn keep_words_whole(pages: [Page], words: [Word]) -> Bool {
+  every index in 0..pages.size { not tears_a_word(words, syllables_on(pages[..index]).size) }
 }
 
 pub fn Page.syllables(self) -> List<Syllable> {
@@ -93,93 +100,144 @@ pub fn read_words(text: Str) -> List<Word> {
 
 pub fn pages(text: Str) -> List<Page> {
   // The pages have each of the phrase's syllables once, in order.
-  claim if succeeds {
-    syllables_of(words_on(result)) == syllables_of(read_words(text))
-  }
+  claim if succeeds { syllables_on(result) == syllables_of(read_words(text)) }
 
   claim if read_words(text) succeeds { succeeds }
 
   // A phrase that fits on two lines is one page.
   claim if succeeds and can_break_in_two(read_words(text)) { result.size == 1 }
 
-  // So is a word of up to ten syllables, wherever it stands.
-  claim if succeeds {
-    every end in 0..=result.size {
-      not tears_a_word(read_words(text), syllables_of(words_on(result[..end])).size)
-    }
-  }
+  // A word of up to ten syllables is all on one page, wherever it stands.
+  claim if succeeds { keep_words_whole(result, read_words(text)) }
 
-  paired(filled_lines(cut_to_fit(read_words(text))))
+  filled = filled_pages(read_words(text))
+  made = filled.map(page => balanced(page))
+  prove every end in 0..=made.size { syllables_on(made[..end]) == syllables_on(filled[..end]) }
+  made
 }
 
-fn cut_to_fit(words: [Word]) -> List<Word> {
-  claim syllables_of(result) == syllables_of(words)
-  claim if words.all(word => word.size <= 5) { result == words }
-
-  var cut = List<Word>()
-  for word in words { cut += pieces(word) }
-
-  cut
-}
-
-// Each line takes as many words as it holds.
-fn filled_lines(words: [Word]) -> List<Line> {
-  claim words_in(result) == words
-  claim if can_break_in_two(words) { result.size <= 2 }
-
-  var lines = List<Line>()
-  for index, word in words {
-    invariant words_in(lines) == words[..index]
-    invariant if lines.size == 1 { lines[0] == words[..index] }
-    invariant if lines.size == 2 {
-      lines[0].size <= index and lines[1] == words[lines[0].size..index]
-    }
-
-    invariant every cut in 0..=words.size {
-      if is_good_break(words, cut) {
-        lines.size <= 1 or (lines.size == 2 and lines[0].size >= cut)
-      }
-    }
-
-    spec start = if lines.size == 2 { lines[0].size } else { 0 }
-    prove every cut in 0..=words.size {
-      if is_good_break(words, cut) and (index < cut or cut <= start) {
-        words[start..index + 1].sum(one => one.size) <= 5
-      }
-    } by {
-      fits_beside_a_break(words, cut, start, index + 1)
-    }
-
-    prove if lines.last() is some(line) and lines.size <= 2 {
-      line + [word] == words[start..index + 1]
-    }
-
-    if edit lines.last() is some(line) and fits_on_a_line(line + [word]) {
-      line.push(word)
-    } else {
-      lines.push([word])
-    }
-  }
-
-  lines
-}
-
-proof fn fits_beside_a_break(words: [Word], cut: Int, start: Int, end: Int) {
-  require is_good_break(words, cut), 0 <= start <= end <= words.size, end <= cut or cut <= start
-
-  claim words[start..end].sum(word => word.size) <= 5
-}
-
-fn paired(lines: [Line]) -> List<Page> {
-  claim words_on(result) == words_in(lines)
-  claim result.size == lines.size.ceil_div(2)
+// Each page takes as many words as it holds.
+fn filled_pages(words: [Word]) -> List<Page> {
+  claim syllables_on(result) == syllables_of(words)
+  claim if can_break_in_two(words) { result.size <= 1 }
+  claim keep_words_whole(result, words)
 
   var made = List<Page>()
-  for index in 0..lines.size.ceil_div(2) {
-    made.push(balanced(lines[2 * index..min(2 * index + 2, lines.size)]))
+  for index, word in words {
+    invariant syllables_on(made) == syllables_of(words[..index])
+    invariant keep_words_whole(made, words)
+    invariant every cut in 0..=words.size {
+      if is_good_break(words, cut) { is_one_page(made, words[..cut].sum(one => one.size)) }
+    }
+
+    prove every cut in 0..=words.size {
+      if is_good_break(words, cut) {
+        fits_beside_a_break(word, syllables_on(made).size, words[..cut].sum(one => one.size))
+      }
+    } by {
+      good_break_leaves_room(words, cut, index)
+    }
+
+    if word.size <= 2 * max_syllables {
+      proof tears_no_other_word(words, index, 0)
+      add(edit made, word)
+    } else {
+      // No page could hold it, so its pieces count as words.
+      cut = pieces(word)
+      for place, piece in cut {
+        invariant syllables_on(made) == syllables_of(words[..index]) + syllables_of(cut[..place])
+        invariant keep_words_whole(made, words)
+
+        proof tears_no_other_word(words, index, syllables_of(cut[..place]).size)
+        add(edit made, piece)
+      }
+    }
   }
 
   made
+}
+
+// Puts all of a word on the last page, or else on a new one.
+fn add(edit made: List<Page>, word: Word) {
+  claim syllables_on(made) == syllables_on(old made) + word
+  claim made.size <= (old made).size + 1
+  claim every end in 0..made.size { made[..end] == (old made)[..end] }
+  claim every upper in 0..=5 {
+    if is_one_page(old made, upper)
+        and fits_beside_a_break(word, syllables_on(old made).size, upper) {
+      is_one_page(made, upper)
+    }
+  }
+
+  if made.last()?.followed_by(word) is some(fuller) {
+    made[made.size - 1] = fuller
+  } else {
+    made.push(Page { lines: pieces(word).map(piece => [piece]) })
+  }
+}
+
+// Returns none if the page hasn't room for all of the word.
+fn Page.followed_by(self, word: Word) -> Page? {
+  claim if result is some(page) {
+    syllables_of(words_in(page.lines)) == syllables_of(words_in(@lines)) + word
+  }
+
+  claim every upper in 0..=5 {
+    if @breaks_no_sooner(upper)
+        and fits_beside_a_break(word, syllables_of(words_in(@lines)).size, upper) {
+      result is some(page) and page.breaks_no_sooner(upper)
+    }
+  }
+
+  prove words_in(@lines) == if @lines.size == 1 { @lines[0] } else { @lines[0] + @lines[1] }
+  prove every line in @lines { syllables_of(line).size == line.sum(one => one.size) }
+  match (@lines, pieces(word)) {
+    ([upper], [_]) if fits_on_a_line(upper + [word]) => Page { lines: [upper + [word]] }
+    ([upper], [_]) => Page { lines: [upper, [word]] }
+    ([upper], [first, second]) if fits_on_a_line(upper + [first]) => {
+      Page { lines: [upper + [first], [second]] }
+    }
+    ([upper, lower], [_]) if fits_on_a_line(lower + [word]) => {
+      Page { lines: [upper, lower + [word]] }
+    }
+    else => none
+  }
+}
+
+// Whether there's one page at most, and it has no break in its first `upper` syllables.
+spec fn is_one_page(pages: [Page], upper: Int) -> Bool {
+  pages.is_empty() or (pages.size == 1 and pages[0].breaks_no_sooner(upper))
+}
+
+spec fn Page.breaks_no_sooner(self, upper: Int) -> Bool {
+  @lines.size == 1 or @lines[0].sum(word => word.size) >= upper
+}
+
+// Whether a word that follows `start` syllables lies on one of two lines, if the first has `upper`.
+spec fn fits_beside_a_break(word: Word, start: Int, upper: Int) -> Bool {
+  start + word.size <= upper or (upper <= start and start + word.size <= upper + 5)
+}
+
+proof fn good_break_leaves_room(words: [Word], cut: Int, index: Int) {
+  require is_good_break(words, cut), 0 <= index < words.size
+
+  claim fits_beside_a_break(
+    words[index],
+    syllables_of(words[..index]).size,
+    words[..cut].sum(word => word.size),
+  )
+
+  prove syllables_of(words[..index]).size == words[..index].sum(word => word.size)
+  prove words[..index + 1].sum(word => word.size) <= words.sum(word => word.size)
+  prove words.sum(word => word.size)
+    == words[..cut].sum(word => word.size) + words[cut..].sum(word => word.size)
+}
+
+proof fn tears_no_other_word(words: [Word], index: Int, written: Int) {
+  require 0 <= index < words.size, 0 <= written <= words[index].size
+  require written == 0 or words[index].size > 10
+
+  claim not tears_a_word(words, syllables_of(words[..index]).size + written)
 }
 
 // A word that's too long for a line is cut into nearly equal pieces.
@@ -195,14 +253,14 @@ fn pieces(word: Word) -> List<Word> {
 
 // Puts the break between two lines where the wider is narrowest, so that they can be larger. That
 // never overfills one, since any line that fits is narrower than six syllables and a space.
-fn balanced(lines: [Line]) -> Page {
-  claim words_in(result.lines) == words_in(lines)
+fn balanced(page: Page) -> Page {
+  claim words_in(result.lines) == words_in(page.lines)
 
-  words = lines.flat_map(line => line)
+  words = page.lines.flat_map(line => line)
   if width(words) <= max_lone_line_width { return Page { lines: [words] } }
 
-  var best = lines[0].size
-  for cut in reverse 1..lines[0].size {
+  var best = page.lines[0].size
+  for cut in reverse 1..page.lines[0].size {
     if widest(words, cut) < widest(words, best) { best = cut }
   }
 

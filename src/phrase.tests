@@ -76,6 +76,17 @@ fn fits_two_lines(words: [Word]) -> Bool {
   }
 }
 
+// The pieces that begin a page and have to stay together: both, if they're those of a word of six
+// to ten syllables, and otherwise just the first.
+fn opening_of(page: Page, typed: [Word]) -> List<Word> {
+  words = words_of(page)
+  if words is [first, second, ..] and typed.has(first + second) {
+    [first, second]
+  } else {
+    [words[0]]
+  }
+}
+
 test "however a phrase is spaced, each part takes as many words as two lines hold" {
   for text in spacings(each(1..=13)) {
     parts = pages(text)
@@ -84,7 +95,7 @@ test "however a phrase is spaced, each part takes as many words as two lines hol
     for index, page in parts {
       expect page.lines.all(line => line.sum(word => word.size) <= 5)
       if parts.get(index + 1) is some(next) {
-        expect not fits_two_lines(words_of(page) + [words_of(next)[0]])
+        expect not fits_two_lines(words_of(page) + opening_of(next, read_words(text)))
       }
     }
   }
