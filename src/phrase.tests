@@ -41,6 +41,17 @@ test "a longer word is shared among parts" {
   expect broken("여러분 가나다라마바사아자차카 봄") == "여러분/가나다라|마바사아/자차카 봄"
 }
 
+test "a caption has no space where a word is cut" {
+  (text, captions) = each(
+    ("생일 축하드립니다", "생일 축하드립니다"),
+    ("안녕하십니까 손님", "안녕하십니까 손님"),
+    ("여러분 안녕하십니까", "여러분|안녕하십니까"),
+    ("안녕하십니까 여러분", "안녕하십니까|여러분"),
+    ("봄 가나다라마바사아자차카", "봄 가나다라마바사아|자차카"),
+  )
+  expect pages(text).map(page => page.text()).join("|") == captions
+}
+
 test "anything but syllables and spaces is refused" {
   expect pages("") fails Problem.blank
   expect pages("  ") fails Problem.blank
