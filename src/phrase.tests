@@ -59,10 +59,28 @@ test "anything but syllables and spaces is refused" {
   expect pages("ㅋㅋ") fails Problem.not_a_syllable('ㅋ')
 }
 
+fn typed(words: [Word]) -> Text {
+  words.map(word => word.map(syllable => "{syllable.symbol()}").join("")).join(" ")
+}
+
 test "the pages have the phrase's syllables, in order" (first: Word, rest: List<Word>) {
   words = [first] + rest
-  text = words.map(word => word.map(syllable => "{syllable.symbol()}").join("")).join(" ")
-  expect pages(text).flat_map(page => page.syllables()) == words.flat_map(word => word)
+  expect pages(typed(words)).flat_map(page => page.syllables()) == words.flat_map(word => word)
+}
+
+// Each caption has to be the next stretch of the phrase, just as it was typed.
+fn expect_captions_spell(text: Str) {
+  var rest = text.trim()
+  for page in pages(text) {
+    expect rest.starts_with(page.text())
+    rest = rest.trim_prefix(page.text()).trim()
+  }
+
+  expect rest == ""
+}
+
+test "the captions spell the phrase, however long its words are" (first: Word, rest: List<Word>) {
+  expect_captions_spell(typed([first] + rest))
 }
 
 // Every way to put spaces among this many syllables.
@@ -89,9 +107,9 @@ fn fits_two_lines(words: [Word]) -> Bool {
 
 // The pieces that begin a page and have to stay together: both, if they're those of a word of six
 // to ten syllables, and otherwise just the first.
-fn opening_of(page: Page, typed: [Word]) -> List<Word> {
+fn opening_of(page: Page, whole_words: [Word]) -> List<Word> {
   words = words_of(page)
-  if words is [first, second, ..] and typed.has(first + second) {
+  if words is [first, second, ..] and whole_words.has(first + second) {
     [first, second]
   } else {
     [words[0]]
@@ -120,6 +138,10 @@ test "however a phrase is spaced, a word of up to ten syllables is on the stone 
       expect parts.any(part => word.all(syllable => part.has(syllable)))
     }
   }
+}
+
+test "however a phrase is spaced, its captions have those spaces and no others" {
+  for text in spacings(each(1..=13)) { expect_captions_spell(text) }
 }
 
 test "however a phrase is spaced, its lines break where they can be largest" {
