@@ -31,6 +31,7 @@
   whatever stands beside it. If there are two, the first ends a part's upper line and the second
   begins its lower, so a part that can't take both ends before the word. If there are more, they
   count as words.
+- A caption has a space only where the phrase has one, and never at a cut.
 - A phrase or a part takes one line if it has up to four syllables, or five with at most one space.
   Otherwise it takes two, broken where the wider is narrowest, and in a tie the first is the longer.
 - In steady weather, the brush aims for a phrase to stay whole for 15 seconds. If the weather turns

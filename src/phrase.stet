@@ -15,8 +15,9 @@ const max_lone_line_width = max_syllables * syllable_width + space_width
 pub type Word = List<Syllable> where not it.is_empty()
 pub type Line = List<Word> where not it.is_empty() and fits_on_a_line(it)
 
-// What the stone shows at once: a whole phrase, or a part of a long one.
-pub data Page { lines: List<Line> } where 1 <= lines.size <= 2
+// What the stone shows at once: a whole phrase, or a part of a long one. If it `breaks_in_a_word`,
+// the phrase has no space between its two lines.
+pub data Page { lines: List<Line>, breaks_in_a_word: Bool = false } where 1 <= lines.size <= 2
 
 pub type Problem = blank | not_a_syllable(Char)
 
@@ -62,8 +63,11 @@ pub fn Page.syllables(self) -> List<Syllable> {
 }
 
 pub fn Page.text(self) -> Text {
-  words = @lines.flat_map(line => line)
-  words.map(word => word.map(syllable => "{syllable.symbol()}").join("")).join(" ")
+  @lines.map(line => line_text(line)).join(if @breaks_in_a_word { "" } else { " " })
+}
+
+fn line_text(line: Line) -> Text {
+  line.map(word => word.map(syllable => "{syllable.symbol()}").join("")).join(" ")
 }
 
 spec fn spells(word: [Syllable], chars: [Char]) -> Bool {
@@ -140,7 +144,7 @@ fn filled_pages(words: [Word]) -> List<Page> {
 
     if word.size <= 2 * max_syllables {
       proof tears_no_other_word(words, index, 0)
-      add(edit made, word)
+      add(edit made, word, follows_a_cut: false)
     } else {
       // No page could hold it, so its pieces count as words.
       cut = pieces(word)
@@ -149,7 +153,7 @@ fn filled_pages(words: [Word]) -> List<Page> {
         invariant keep_words_whole(made, words)
 
         proof tears_no_other_word(words, index, syllables_of(cut[..place]).size)
-        add(edit made, piece)
+        add(edit made, piece, follows_a_cut: place > 0)
       }
     }
   }
@@ -158,7 +162,7 @@ fn filled_pages(words: [Word]) -> List<Page> {
 }
 
 // Puts all of a word on the last page, or else on a new one.
-fn add(edit made: List<Page>, word: Word) {
+fn add(edit made: List<Page>, word: Word, follows_a_cut: Bool) {
   claim syllables_on(made) == syllables_on(old made) + word
   claim made.size <= (old made).size + 1
   claim every end in 0..made.size { made[..end] == (old made)[..end] }
@@ -169,15 +173,17 @@ fn add(edit made: List<Page>, word: Word) {
     }
   }
 
-  if made.last()?.followed_by(word) is some(fuller) {
+  if made.last()?.followed_by(word, follows_a_cut) is some(fuller) {
     made[made.size - 1] = fuller
   } else {
-    made.push(Page { lines: pieces(word).map(piece => [piece]) })
+    lines: List<Line> = pieces(word).map(piece => [piece])
+    made.push(Page { breaks_in_a_word: lines.size == 2, lines })
   }
 }
 
-// Returns none if the page hasn't room for all of the word.
-fn Page.followed_by(self, word: Word) -> Page? {
+// Returns none if the page hasn't room for all of the word. No line holds two pieces of one word,
+// so a piece that follows a cut always begins a line.
+fn Page.followed_by(self, word: Word, follows_a_cut: Bool) -> Page? {
   claim if result is some(page) {
     syllables_of(words_in(page.lines)) == syllables_of(words_in(@lines)) + word
   }
@@ -193,12 +199,12 @@ fn Page.followed_by(self, word: Word) -> Page? {
   prove every line in @lines { syllables_of(line).size == line.sum(one => one.size) }
   match (@lines, pieces(word)) {
     ([upper], [_]) if fits_on_a_line(upper + [word]) => Page { lines: [upper + [word]] }
-    ([upper], [_]) => Page { lines: [upper, [word]] }
+    ([upper], [_]) => Page { lines: [upper, [word]], breaks_in_a_word: follows_a_cut }
     ([upper], [first, second]) if fits_on_a_line(upper + [first]) => {
-      Page { lines: [upper + [first], [second]] }
+      Page { lines: [upper + [first], [second]], breaks_in_a_word: true }
     }
     ([upper, lower], [_]) if fits_on_a_line(lower + [word]) => {
-      Page { lines: [upper, lower + [word]] }
+      Page { ..self, lines: [upper, lower + [word]] }
     }
     else => none
   }
@@ -252,7 +258,8 @@ fn pieces(word: Word) -> List<Word> {
 }
 
 // Puts the break between two lines where the wider is narrowest, so that they can be larger. That
-// never overfills one, since any line that fits is narrower than six syllables and a space.
+// never overfills one, since any line that fits is narrower than six syllables and a space. For the
+// same reason, it never moves a break that's in a word.
 fn balanced(page: Page) -> Page {
   claim words_in(result.lines) == words_in(page.lines)
 
@@ -264,7 +271,7 @@ fn balanced(page: Page) -> Page {
     if widest(words, cut) < widest(words, best) { best = cut }
   }
 
-  Page { lines: [copy words[..best], copy words[best..]] }
+  Page { ..page, lines: [copy words[..best], copy words[best..]] }
 }
 
 fn widest(words: [Word], cut: Size) -> Int { max(width(words[..cut]), width(words[cut..])) }

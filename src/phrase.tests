@@ -1,6 +1,6 @@
 // Shows a break between lines as /, and one between pages as |.
 fn broken(text: Str) -> Text {
-  pages(text).map(page => page.lines.map(line => Page { lines: [line] }.text()).join("/")).join("|")
+  pages(text).map(page => page.lines.map(line => line_text(line)).join("/")).join("|")
 }
 
 test broken {
