@@ -68,6 +68,45 @@ test "the sun shortens the wait" {
   expect begin_next(edit sunny) < begin_next(edit fair) < 1000
 }
 
+const ticks_a_second = 25
+const mildest = Weather { sun: 0, breeze: 0 }
+const six_forty_one = TimeOfDay { hour: 6, minute: 41, second: 0, ms: 0 }
+
+// Begins a page in the fiercest weather, turns that to the mildest six seconds later, and stops at
+// the tick when the page is whole. With no text, the page is the time.
+fn after_a_lull(text: Str?) -> Studio {
+  var studio = if text is some(supplied) { studio_with([supplied]) } else { studio_with([]) }
+  studio.weather = Weather { sun: 4, breeze: 4 }
+  _ = begin_next(edit studio, six_forty_one)
+  for _ in 0..6 * ticks_a_second { studio.tick(six_forty_one) }
+  studio.weather = mildest
+  while studio.writing is not none { studio.tick(six_forty_one) }
+  studio
+}
+
+fn cells_of(slab: Stone) -> List<stone.Cell> {
+  List.filled_by(
+    stone.width * stone.height,
+    index => slab.at(index % stone.width, index / stone.width),
+  )
+}
+
+test "if the weather drops to nothing during the writing, the next still begins within a minute" {
+  var studio = after_a_lull(each(none, "새해 복 많이 받으세요", "물"))
+  expect begin_next(edit studio, six_forty_one) < 60 * ticks_a_second
+  expect studio.writing is some(writing) and studio.stone.is_dry(writing.patch)
+  expect studio.weather == mildest
+}
+
+// The drops were counted before anything but the weather dried the stone.
+test "20 seconds after such a writing is whole, it has lost only what the weather took" {
+  (text, drops) =
+    each((none, 56_672_233), (some("새해 복 많이 받으세요"), 57_866_385), (some("물"), 60_489_039))
+  var studio = after_a_lull(text)
+  for _ in 0..20 * ticks_a_second { studio.tick(six_forty_one) }
+  expect cells_of(studio.stone).sum(cell => cell.water()) == drops
+}
+
 // Writes the next page, and returns whether all of it is legible at the tick when the brush leaves
 // it. `weather_at` is given the number of ticks since the page began.
 fn is_whole_when_left(edit studio: Studio, page: Page, weather_at: fn(Int) -> Weather) -> Bool {

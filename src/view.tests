@@ -119,6 +119,20 @@ fn Window.write_page_in(edit self, weather_at: fn(Int) -> weather.Weather) {
   }
 }
 
+test "after the keys turn the weather down to nothing, the clock goes on and the controls stay" {
+  var window = Window.new([])
+  _ = window.after_keys("\x1b[A\x1b[C".repeat(4))
+  for _ in 0..150 { window.scene.tick(noon) }
+  _ = window.after_keys("\x1b[B\x1b[D".repeat(4))
+  window.write_page()
+  for _ in 0..1500 {
+    if window.scene.studio.writing is none { window.scene.tick(noon) }
+  }
+
+  expect window.text().contains("열두 시 정각  dipping")
+  expect window.text().contains("sun ○○○○   ←→ breeze ○○○○")
+}
+
 // How dark each pixel of the picture is, row by row, from 0 for bare stone to 1 for black.
 fn Window.pixels(edit self, palette: ColorSupport) -> List<List<F64>> {
   frame = @frame(palette)
