@@ -7,6 +7,10 @@ import ./stone { Column, Row, Stone }
 import ./weather { Weather }
 import ./writing { Writing }
 
+// The next page begins within 55 s of the last being whole. That leaves a minute some room for
+// ticks that a busy terminal skips.
+const most_wait_ticks = 1375
+
 pub type Studio {
   pub weather: Weather = Weather {},
   pub readonly stone: Stone,
@@ -20,7 +24,11 @@ pub type Studio {
   pub readonly tells_time: Bool,
   next_page: Size = 0,
   half: Half = :upper,
+  // How many ticks have passed since the last page was whole. It's 0 while the brush writes.
+  waited: Size = 0,
 }
+  claim @waited < most_wait_ticks and (@writing is none or @waited == 0)
+
   claim @next_page < @pages.size or (@pages.is_empty() and @tells_time)
 
   // All that has been written of the page is legible, with the brush's reserve to spare.
@@ -29,6 +37,7 @@ pub type Studio {
   // Only a tick moves the brush, touches the stone or passes a page's turn.
   claim every method except [tick] {
     identical((@writing, @stone, @pages, @next_page), old (@writing, @stone, @pages, @next_page))
+      and @waited == old @waited
   }
 
 // With no pages, it tells the time.
@@ -58,6 +67,9 @@ pub fn Studio.tick(edit self, now: TimeOfDay) {
       some(begun) => begun.is_start_of(due)
     }
   }
+
+  // Every tick of a wait is counted, so the limit on the count is one on the wait.
+  claim @waited == if old @writing is none and @writing is none { old @waited + 1 } else { 0 }
 
   // A supplied page's turn passes when it begins, and at no other time.
   claim @next_page
@@ -102,8 +114,12 @@ pub fn Studio.tick(edit self, now: TimeOfDay) {
 
   page = if @tells_time { clock.page(now) } else { @pages[@next_page] }
   arranged = layout.arrange(page, @half)
-  if not @stone.is_dry(arranged.patch) { return }
+  if not @stone.is_dry(arranged.patch) {
+    @waited += 1
+    return
+  }
 
+  @waited = 0
   @writing = Writing.new(arranged, @weather.rate())
   @caption = page.text()
   @half = @half.other()

@@ -136,19 +136,86 @@ test "a page is whole when the brush leaves it, even if the weather turns as fie
 data Spaced { syllable: Syllable, has_space: Bool }
 type Phrase = List<Spaced> where 1 <= it.size <= 14
 
+fn parts_of(spaced: Phrase) -> List<Page> {
+  text = spaced.map(one => "{one.syllable.symbol()}" + if one.has_space { " " } else { "" })
+  phrase.pages(text.join(""))
+}
+
 test "each part of any phrase is whole when the brush leaves it, in any changing weather" (
   spaced: Phrase,
   first: Weather,
   later: List<Weather>,
 ) {
   set_time_limit(120s)
-  text = spaced.map(one => "{one.syllable.symbol()}" + if one.has_space { " " } else { "" })
-  parts = phrase.pages(text.join(""))
+  parts = parts_of(spaced)
   spells = [first] + later
   var studio = Studio.new(parts)
   for part in parts {
     expect is_whole_when_left(edit studio, part, ticks => spells[ticks / 60 % spells.size])
   }
+}
+
+// Waits for the next page, and watches the old one fade. `weather_at` is given the number of ticks
+// since that was whole.
+fn check_wait(edit studio: Studio, weather_at: fn(Int) -> Weather) {
+  var ticks = 0
+  while studio.writing is none {
+    sky = weather_at(ticks)
+    before = cells_of(studio.stone)
+    var by_weather = copy studio.stone
+    by_weather.dry(sky)
+    studio.weather = sky
+    studio.tick(noon)
+    ticks += 1
+    expect ticks <= 60 * ticks_a_second and studio.weather == sky
+
+    // After 20 seconds it may fade sooner, but just as the weather would have had it.
+    if ticks > 20 * ticks_a_second {
+      for _ in 0..20 {
+        if by_weather != studio.stone { by_weather.dry(sky) }
+      }
+    }
+
+    is_as_by_weather = by_weather == studio.stone
+    expect is_as_by_weather
+
+    // It isn't wiped away.
+    after = cells_of(studio.stone)
+    expect every index, cell in before {
+      cell.film - after[index].film <= 4 * weather.fiercest_rate
+    }
+  }
+}
+
+test "whatever the weather is or has been, a page fades and the next begins within a minute" (
+  spaced: Phrase,
+  first: Weather,
+  second: Weather,
+  later: List<Weather>,
+  is_time_next: Bool,
+) {
+  set_time_limit(120s)
+  var studio = Studio.new(parts_of(spaced))
+  expect is_whole_when_left(edit studio, copy studio.pages[0], ticks => if ticks < 150 {
+    first
+  } else {
+    second
+  })
+
+  if is_time_next { studio.switch_text() }
+  spells = [second] + later
+  check_wait(edit studio, ticks => spells[ticks / 200 % spells.size])
+}
+
+test "so does the wettest page, even if the weather helps at first and then drops" {
+  set_time_limit(120s)
+  var studio = after_a_lull("뾟뾟뾟뾟뾟 뾟뾟뾟뾟뾟")
+  turn = each(0, 550, 1000)
+  check_wait(edit studio, ticks => if 500 <= ticks < turn {
+    Weather { sun: 4, breeze: 4 }
+  } else {
+    mildest
+  })
 }
 
 type Change = sun(Level) | breeze(Level) | switch
