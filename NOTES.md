@@ -4,16 +4,14 @@
 1. Is it enough that README.md lists the strokes that can run together? At 80 by 24, 빼 and the ㅎ of
    흙 blur even on a line of three, and at any size the short stroke of ㅝ in 훨 lies against the ㄹ.
    The alternatives are a finer brush, or fewer syllables on a line.
-2. May the clock fall minutes behind? If the weather drops from 4 and 4 to 0 and 0 during the
-   writing, the stone can take over three minutes to dry, and the old time fades on it until then.
-   The stone could instead dry faster once a page has been whole for a while.
 
 ## Rules that must always hold
 1. Each syllable is split into exactly its own letters.
 2. The letters, and the strokes of each letter, are written in their proper sequence.
 3. The brush dips only between strokes.
 4. The brush never lays down more water than it holds.
-5. A new phrase waits until its patch of stone is dry.
+5. A new phrase waits until its patch of stone is dry. Whatever the weather is or has been, it begins
+   at most 60 seconds after the last was whole, on a terminal that keeps up.
 6. A phrase that fits on two lines of five syllables is on the stone all at once, and is whole before
    any stroke of it dries, whatever I do to the sun and the breeze. So is each part of a longer one.
 7. However a phrase is broken into lines and parts, every syllable of it is written once, in order,
@@ -37,6 +35,9 @@
 - In steady weather, the brush aims for a phrase to stay whole for 15 seconds. If the weather turns
   fierce as it writes, the phrase may be whole only for a moment.
 - The sun and the breeze each go from 0 to 4, and start at 2 and 1. The stone dries even at 0.
+- While the brush writes, and for 20 seconds afterward, only the weather dries the stone. If that
+  wouldn't dry it by 55 seconds, the whole stone then fades in the same way but faster, thin edges
+  first, and never all at once. The sun and the breeze stay where they were put.
 - A few petals blow across the stone to show the breeze, and lie still when it's 0. They pass behind
   the writing, and aren't drawn without color.
 - ㅈ has two strokes and ㅊ three, as they do in handwriting.

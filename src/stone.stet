@@ -78,6 +78,12 @@ pub fn Stone.dry(edit self, weather: Weather) {
     @cells[index].water() <= max((old @cells)[index].water() - 1, 0)
   }
 
+  // Each is a tick nearer to being dry.
+  claim every index in 0..@cells.size {
+    most_wet_ticks(@cells[index], index, weather)
+      <= max(most_wet_ticks((old @cells)[index], index, weather) - 1, 0)
+  }
+
   for index in 0..@cells.size {
     cell = @cells[index]
     if cell.pool > 0 {
@@ -88,12 +94,53 @@ pub fn Stone.dry(edit self, weather: Weather) {
   }
 }
 
-// A film's edge takes the full force of the weather. Further in it's sheltered, by the grain of the
-// stone and by its distance from the left, where the breeze comes from.
+// Lets one tick pass, or several at once if the stone wouldn't otherwise be dry in `ticks_left`.
+// So the writing fades just as the weather would have it, only sooner.
+pub fn Stone.dry_within(edit self, ticks_left: Int, weather: Weather) {
+  proved require ticks_left >= 1
+
+  claim every index in 0..@cells.size { @cells[index].water() <= (old @cells)[index].water() }
+  claim if ticks_left == 1 { @cells.all(cell => cell.water() == 0) }
+
+  var needed = 1
+  for index, cell in @cells {
+    invariant every earlier in 0..index {
+      most_wet_ticks(@cells[earlier], earlier, weather) <= needed
+    }
+
+    needed = max(needed, most_wet_ticks(cell, index, weather))
+  }
+
+  for passed in 0..needed.ceil_div(ticks_left) {
+    invariant every index in 0..@cells.size {
+      most_wet_ticks(@cells[index], index, weather) <= max(needed - passed, 0)
+    }
+
+    @dry(weather)
+  }
+}
+
+// The longest that the cell at `index` can stay wet in this weather.
+fn most_wet_ticks(cell: Cell, index: Int, weather: Weather) -> Int {
+  claim result >= 0 and (result == 0) == (cell.water() == 0)
+
+  if cell.water() == 0 { return 0 }
+  cell.pool.ceil_div(pool_exposure * weather.rate())
+    + cell.film.ceil_div(sheltered_loss(index % width, index / width, weather))
+}
+
+// A film's edge takes the full force of the weather.
 fn Stone.loss(self, x: Column, y: Row, weather: Weather) -> Int {
+  claim sheltered_loss(x, y, weather) <= result <= weather.rate()
+
+  if @is_beside_dry_stone(x, y) { weather.rate() } else { sheltered_loss(x, y, weather) }
+}
+
+// Further in it's sheltered, by the grain of the stone and by its distance from the left, where the
+// breeze comes from.
+fn sheltered_loss(x: Column, y: Row, weather: Weather) -> Int {
   claim 1 <= result <= weather.rate()
 
-  if @is_beside_dry_stone(x, y) { return weather.rate() }
   in_the_lee = weather.rate() - weather.breeze_rate() * x / (2 * width)
   in_the_lee * (246 - grain(x / 2, y / 2) / 12) / 256
 }

@@ -46,6 +46,33 @@ test "the side that the breeze comes from dries first" {
   expect ticks_to_dry(puddle_at(4), 4, windy) < ticks_to_dry(puddle_at(154), 154, windy)
 }
 
+test "a deep puddle with a crossing is dry in the time that it's given, its edge first" {
+  (weather, ticks) = (each(Weather { sun: 0, breeze: 0 }, Weather { sun: 0, breeze: 4 }), 50)
+  var stone = Stone.new()
+  for y in 8..=12 {
+    for x in 148..=152 { stone.pour(x, y, 30_000) }
+  }
+
+  stone.pour(150, 10, 30_000)
+  var was_edge_first = false
+  for left in reverse 1..=ticks {
+    stone.dry_within(left, weather)
+    if stone.at(148, 10).water() == 0 and stone.at(149, 10).water() > 0 { was_edge_first = true }
+    if left > 5 { expect stone.at(150, 10).water() > 0 }
+  }
+
+  expect stone == Stone.new() and was_edge_first
+}
+
+test "water that the weather will dry in time isn't hurried" {
+  var given_time = puddle_at(10), left_alone = puddle_at(10)
+  for left in reverse 1..=25 {
+    given_time.dry_within(left, Weather {})
+    left_alone.dry(Weather {})
+    expect given_time == left_alone
+  }
+}
+
 test "one drop makes a patch wet, if it's inside the patch" {
   var stone = Stone.new()
   stone.pour(20, 30, 1)

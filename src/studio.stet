@@ -7,8 +7,9 @@ import ./stone { Column, Row, Stone }
 import ./weather { Weather }
 import ./writing { Writing }
 
-// The next page begins within 55 s of the last being whole. That leaves a minute some room for
-// ticks that a busy terminal skips.
+// A whole page is left to the weather for 20 s, and the next begins within 55 s. That's short of a
+// minute, since even a terminal that keeps up can skip a few ticks.
+const undisturbed_ticks = 500
 const most_wait_ticks = 1375
 
 pub type Studio {
@@ -79,7 +80,7 @@ pub fn Studio.tick(edit self, now: TimeOfDay) {
       old @next_page
     }
 
-  claim @tells_time == old @tells_time and @pages == old @pages
+  claim @tells_time == old @tells_time and @pages == old @pages and @weather == old @weather
 
   // A page is never put aside for another, and gets further at every tick.
   claim if old @writing is some(earlier) and @writing is some(later) {
@@ -100,12 +101,19 @@ pub fn Studio.tick(edit self, now: TimeOfDay) {
     }
   }
 
-  // The stone dries once a tick, in the weather that's shown and that the brush is told of.
-  claim Stone.dry.calls.size == 1
+  // The stone dries in the weather that's shown and that the brush is told of. It does so once a
+  // tick while the brush writes, and for 20 s afterward.
+  claim Stone.dry.calls.size >= 1
+  claim if old @writing is not none or old @waited < 500 { Stone.dry.calls.size == 1 }
   claim before Stone.dry(_, sky) { sky == old @weather }
   claim before Writing.tick(_, _, rate) { rate == (old @weather).rate() }
 
-  @stone.dry(@weather)
+  if @waited < undisturbed_ticks {
+    @stone.dry(@weather)
+  } else {
+    @stone.dry_within(most_wait_ticks - @waited, @weather)
+  }
+
   if edit @writing is some(writing) {
     writing.tick(edit @stone, @weather.rate())
     if writing.is_whole() { @writing = none }
