@@ -447,3 +447,74 @@ test "별 doesn't read as 벌 if the breeze drops with a petal on it" {
   while window.scene.studio.writing is not none { window.scene.tick(noon) }
   expect window.blurred(:true_color) == ""
 }
+
+// How many pixels in a row pass the test, starting from the first.
+fn run_length(passes: fn(Int) -> Bool) -> Int {
+  var count = 0
+  while passes(count) { count += 1 }
+  count
+}
+
+// How the ㅓ or ㅔ of a syllable with ㅝ or ㅞ looks, in pixels. `overhang` is how far its uprights
+// show below the short stroke, and `is_clear` is whether plainly lighter stone lies between that
+// stroke and the final consonant.
+data Eo { thickness: Int, overhang: Int, is_clear: Bool }
+
+fn eo_in(pixels: [List<F64>], square: layout.Square) -> Eo {
+  strokes = square.strokes()
+  vowel = strokes.filter(stroke => stroke.letter is :upright(_))
+  (x, y) = pixel_at(pixels, vowel[0].path[0].toward(vowel[0].path[1], 0.5))
+  top = y + 1 - run_length(up => is_dark(pixels, x, y - up))
+  under = y + run_length(down => is_dark(pixels, x, y + down))
+
+  // The final consonant doesn't count as part of an upright, so only rows above it do.
+  after_vowel = (strokes.find_last_where(stroke => stroke.letter is :upright(_)) else 0) + 1
+  final_rows =
+    strokes[after_vowel..].flat_map(stroke => stroke.path.map(at => pixel_at(pixels, at).1))
+  final_top = final_rows.min() else pixels.size
+  overhangs = vowel[1..].map(upright => {
+    column = pixel_at(pixels, upright.path[1]).0
+    run_length(down => {
+      row = under + down
+      row < final_top
+        and not is_dark(pixels, x, row)
+        and any near in column - 1..=column + 1 { is_dark(pixels, near, row) }
+    })
+  })
+
+  Eo {
+    thickness: under - top,
+    overhang: overhangs.min() else panic("no upright"),
+    is_clear: any row in y + 1..final_top { pixels[row][x] < pixels[y][x] - 0.3 },
+  }
+}
+
+fn is_dark(pixels: [List<F64>], x: Int, y: Int) -> Bool { y < pixels.size and pixels[y][x] > 0.3 }
+
+fn Eo.is_plain(self) -> Bool { @is_clear and @overhang >= @thickness > 0 }
+
+// The syllables with ㅝ or ㅞ, of the page that's on the screen, that don't look right.
+fn Window.misshapen(edit self, palette: ColorSupport, is_right: fn(Eo) -> Bool) -> Text {
+  pixels = @pixels(palette)
+  var found = ""
+  for square in layout.arrange(@scene.studio.pages[0], :upper).squares {
+    if square.syllable.medial is :weo | :we and not is_right(eo_in(pixels, square)) {
+      found.push_char(square.syllable.symbol())
+    }
+  }
+
+  found
+}
+
+test "the ㅓ of 월 and 원 isn't a corner, and doesn't lie on the final consonant" {
+  (text, size) = each(
+    ("월 뭘 권", (160, 46)),
+    ("원 웬 웹", (160, 46)),
+    ("훨훨", (160, 46)),
+    ("워 웨", (160, 46)),
+    ("월요일", (80, 24)),
+  )
+  var window = Window.new([text], size)
+  window.write_page()
+  expect window.misshapen(:true_color, eo => eo.is_plain()) == ""
+}
