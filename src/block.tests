@@ -60,6 +60,24 @@ test "in every syllable, every stroke stays in the square" {
   }
 }
 
+test "in every syllable, an upright goes on past its short strokes, which clear the final" {
+  for syllable in all_syllables() {
+    written = strokes(syllable, square)
+    last = written.find_last_where(stroke => stroke.letter is :upright(_)) else continue
+    vowel = written.filter(stroke => stroke.letter is :upright(_))
+    for short in vowel.filter(stroke => not stroke.is_sweep) {
+      (top, bottom) = (short.path[0].y - short.radius, short.path[0].y + short.radius)
+      for upright in vowel.filter(stroke => stroke.is_sweep) {
+        expect upright.path[0].y < top and bottom < upright.path[1].y
+      }
+
+      for stroke in written[last + 1..] {
+        expect stroke.path.all(point => point.y - stroke.radius > bottom + short.radius)
+      }
+    }
+  }
+}
+
 test "a final consonant pushes the other letters up" {
   (open, closed) = (syllable_of('하'), syllable_of('한'))
   expect stack(closed).initial.bottom < stack(open).initial.bottom

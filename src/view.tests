@@ -518,3 +518,43 @@ test "the ㅓ of 월 and 원 isn't a corner, and doesn't lie on the final conson
   window.write_page()
   expect window.misshapen(:true_color, eo => eo.is_plain()) == ""
 }
+
+test "on 160 by 46 every ㅝ and ㅞ is plain, on two lines of three" {
+  set_time_limit(120s)
+  final = each(Final.all)
+  syllables = [Medial.weo, :we].flat_map(medial => {
+    Initial.all.map(initial => "{Syllable { initial, medial, final }.symbol()}")
+  })
+
+  for six in syllables.chunks(6) {
+    var window = Window.new([(six + syllables)[..6].join(" ")], (160, 46))
+    window.write_page()
+    for palette in [ColorSupport.true_color, :no_color] {
+      expect window.misshapen(palette, eo => eo.is_plain()) == ""
+    }
+  }
+}
+
+data WithEo { initial: Initial, is_we: Bool, final: Final, has_space: Bool }
+type PhraseWithEo = List<WithEo> where 1 <= it.size <= 10
+
+test "on 160 by 46 ㅝ and ㅞ show on any page in any weather, and are plain on lines of three" (
+  drawn: PhraseWithEo,
+  first: weather.Weather,
+  later: List<weather.Weather>,
+) {
+  set_time_limit(120s)
+  var text = ""
+  for WithEo { initial, is_we, final, has_space } in drawn {
+    text.push_char(Syllable { initial, medial: if is_we { :we } else { :weo }, final }.symbol())
+    if has_space { text.add(" ") }
+  }
+
+  spells = [first] + later
+  var window = Window.new([text], (160, 46))
+  window.write_page_in(ticks => spells[ticks / 60 % spells.size])
+  expect window.misshapen(:true_color, eo => eo.is_clear and eo.overhang > 0) == ""
+  if window.scene.studio.pages[0].lines.all(line => line.sum(word => word.size) <= 3) {
+    expect window.misshapen(:true_color, eo => eo.is_plain()) == ""
+  }
+}
