@@ -1,9 +1,7 @@
 # Notes
 
 ## Open questions
-1. Is it enough that README.md lists the strokes that can run together? At 80 by 24, 빼 and the ㅎ of
-   흙 blur even on a line of three, and at any size the short stroke of ㅝ in 훨 lies against the ㄹ.
-   The alternatives are a finer brush, or fewer syllables on a line.
+None.
 
 ## Rules that must always hold
 1. Each syllable is split into exactly its own letters.
@@ -18,6 +16,9 @@
    and inside the stone. A word of up to ten syllables is on the stone all at once.
 8. From 80 columns by 24 rows up, once a phrase is whole, the two short strokes of ㅕ and of ㅑ are
    seen as two, with plainly lighter stone between them, also above a final consonant.
+9. In every syllable with ㅝ or ㅞ, the upright goes on below the short stroke, and the short stroke
+   stands clear of the final consonant. At 160 by 46, on a line of up to three syllables, both can
+   plainly be seen once the phrase is whole. README.md gives the limits.
 
 ## Other rules
 - The time is the one at which the brush begins, on a 12-hour clock with no word for morning or

@@ -47,9 +47,12 @@ pub fn strokes(syllable: Syllable, square: Rect) -> List<Stroke> {
   written
 }
 
-// A stroke goes in its letter's room. But in ㅝ and ㅞ, the short bar drops below the bar of ㅜ.
+// In ㅝ and ㅞ, the short bar drops below the bar of ㅜ.
+fn has_low_bar(syllable: Syllable) -> Bool { syllable.medial is :weo | :we }
+
+// A stroke goes in its letter's room, unless it's a low bar.
 fn room_for(shape: Shape, placed: PlacedLetter, syllable: Syllable, bands: Bands) -> Rect {
-  if syllable.medial is :weo | :we and placed.letter is :upright(_) and not shape.is_sweep {
+  if has_low_bar(syllable) and placed.letter is :upright(_) and not shape.is_sweep {
     y = bands.flat.top + 0.7 * bands.level
     return Rect { ..placed.room, top: y, bottom: y }
   }
@@ -90,13 +93,14 @@ fn tallest(consonants: [Consonant]) -> F64 {
 }
 
 // The levels above a flat vowel, in it and below it. A stem can come closer to a consonant than a
-// bar can.
-table flat_levels(vowel: FlatVowel?, has_final: Bool) -> (F64, F64, F64) {
-  none                  | _     => (0.0, 0.0, 1.0)
-  some(:o) or some(:yo) | _     => (0.45, 0.95, 1.0)
-  some(:u) or some(:yu) | true  => (1.0, 0.95, 0.45)
-  some(:u) or some(:yu) | false => (1.0, 1.7, 0.0)
-  some(:eu)             | _     => (1.1, 0.0, 1.1)
+// bar can. Above a final, ㅝ and ㅞ need room for the low bar, and for the stems to go on below it.
+table flat_levels(vowel: FlatVowel?, has_final: Bool, has_low_bar: Bool) -> (F64, F64, F64) {
+  none                  | _     | _    => (0.0, 0.0, 1.0)
+  some(:o) or some(:yo) | _     | _    => (0.45, 0.95, 1.0)
+  some(:u)              | true  | true => (1.0, 1.9, 0.9)
+  some(:u) or some(:yu) | true  | _    => (1.0, 0.95, 0.45)
+  some(:u) or some(:yu) | false | _    => (1.0, 1.7, 0.0)
+  some(:eu)             | _     | _    => (1.1, 0.0, 1.1)
 }
 
 // Shares the block's height among the bands, by how many levels each needs.
@@ -110,7 +114,7 @@ fn stack(syllable: Syllable) -> Bands {
   }
 
   initial = tallest(syllable.initial.letters)
-  (above, flat, below) = flat_levels(syllable.medial.flat, has_final)
+  (above, flat, below) = flat_levels(syllable.medial.flat, has_final, has_low_bar(syllable))
   final = 0.9 * tallest(syllable.final.letters)
   total = initial + above + flat + if has_final { below + final } else { 0.0 }
   level = (extent.bottom - extent.top) / total
@@ -150,7 +154,12 @@ fn vowel_rooms(syllable: Syllable, bands: Bands) -> List<Rect> {
   }
 
   if syllable.medial.upright is not none {
-    bottom = if syllable.final is :absent { 96.0 } else { bands.final.top - 11.0 }
+    bottom = match syllable.final {
+      :absent => 96.0
+      _ if has_low_bar(syllable) => bands.flat.bottom
+      else => bands.final.top - 11.0
+    }
+
     rooms.push(Rect { left: 56.0, top: 4.0, right: 95.0, bottom })
   }
 
