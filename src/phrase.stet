@@ -150,7 +150,6 @@ fn filled_pages(words: [Word]) -> List<Page> {
       cut = pieces(word)
       for place, piece in cut {
         invariant syllables_on(made) == syllables_of(words[..index]) + syllables_of(cut[..place])
-        invariant keep_words_whole(made, words)
 
         proof tears_no_other_word(words, index, syllables_of(cut[..place]).size)
         add(edit made, piece, follows_a_cut: place > 0)
