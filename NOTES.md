@@ -1,7 +1,9 @@
 # Notes
 
 ## Open questions
-None.
+1. May the hour still outlast the minutes? If the weather drops from 4 and 4 to 0 and 0 early in the
+   writing, the hour is much wetter, and stands alone for about 30 seconds as it fades. Drying the
+   deepest strokes fastest would shorten that, but they'd then all go at nearly the same moment.
 
 ## Rules that must always hold
 1. Each syllable is split into exactly its own letters.
