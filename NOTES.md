@@ -1,9 +1,7 @@
 # Notes
 
 ## Open questions
-1. May the hour still outlast the minutes? If the weather drops from 4 and 4 to 0 and 0 early in the
-   writing, the hour is much wetter, and stands alone for about 30 seconds as it fades. Drying the
-   deepest strokes fastest would shorten that, but they'd then all go at nearly the same moment.
+None.
 
 ## Rules that must always hold
 1. Each syllable is split into exactly its own letters.
@@ -21,6 +19,11 @@
 9. In every syllable with ㅝ or ㅞ, the upright goes on below the short stroke, and the short stroke
    stands clear of the final consonant. At 160 by 46, on a line of up to three syllables, both can
    plainly be seen once the phrase is whole. README.md gives the limits.
+10. A notice never begins unless it's due, and a due notice is never passed over in its turn. `--at`
+    and the brush agree on what's due.
+11. A notice that has begun is finished, each part once and in order.
+12. Whatever the file of notices does, every page still begins on a dry patch, within a minute, and
+    is whole before it dries.
 
 ## Other rules
 - The time is the one at which the brush begins, on a 12-hour clock with no word for morning or
@@ -40,7 +43,8 @@
 - The sun and the breeze each go from 0 to 4, and start at 2 and 1. The stone dries even at 0.
 - While the brush writes, and for 20 seconds afterward, only the weather dries the stone. If that
   wouldn't dry it by 55 seconds, the whole stone then fades in the same way but faster, thin edges
-  first, and never all at once. The sun and the breeze stay where they were put.
+  first, and never all at once. The sun and the breeze stay where they were put. If the weather drops
+  during the writing, the hour may outlast the minutes.
 - A few petals blow across the stone to show the breeze, and lie still when it's 0. They pass behind
   the writing, and aren't drawn without color.
 - ㅈ has two strokes and ㅊ three, as they do in handwriting.
@@ -48,3 +52,12 @@
   suspended, the brush and the drying are held up alike.
 - With a Korean keyboard on, ㅅ and ㅂ do what t and q do.
 - A phrase that's refused, or an unknown time zone, ends the program with 2 before it draws anything.
+- In a file of notices, a line of nothing but spaces is blank, and a comment's # has to be the line's
+  first character. A line that isn't UTF-8 is bad, even if it's a comment. A day may be named twice.
+- Any change to the file's lines starts the turns again, even one to a comment. A byte order mark or
+  other line ends aren't a change, and nor is mending the file back to the text that's in force.
+- A change counts once the file has stayed the same for a second, so that a save that's under way
+  isn't taken for an empty or a missing file. A file that never rests still counts in five seconds.
+- The warning about the file stands before the keys on the last line, so the stone keeps its size.
+- With `--notices`, t works even while the file has no notices, and a change to the file doesn't undo it.
+- `--at` takes its moment as a wall clock shows it, and doesn't look at the time zone.
