@@ -1,8 +1,16 @@
 // What the tests of several modules share.
+import time { Date, TimeOfDay }
+import zone { LocalTime }
 import ./geometry { Point }
 import ./hangul { Syllable }
 import ./layout { Layout }
 import ./stone { Stone }
+
+// Reads a moment such as 2027-01-09 10:00, with or without seconds.
+pub fn local_time(moment: Str) -> LocalTime {
+  date = Date.parse(moment[..10]) else panic("not a date")
+  LocalTime { date, time: TimeOfDay.parse(moment[11..]) else panic("not a time") }
+}
 
 pub fn all_syllables() -> List<Syllable> {
   List.filled_by(11_172, index => {
