@@ -10,6 +10,7 @@ import zone { Zone }
 import extra/term_ui as ui
 import ./phrase { Page }
 import ./studio { Studio }
+import ./turns { Turns }
 import ./view { Scene }
 
 // Writes the time in Korean, in water on stone, or else each PHRASE in turn. A phrase is made of
@@ -27,7 +28,7 @@ fn run_on_screen(edit scene: Scene, local: Zone) -> ui.Ending {
     palette = ScreenIo.palette()
     options = ui.Options { uses_mouse: false }
     ui.run(edit scene, options, (edit draft, edit provider) => with ui.View = edit provider {
-      view.show(edit draft, local.to_local(Clock.now()).time, palette)
+      view.show(edit draft, local.to_local(Clock.now()), palette)
     })
   })
 
@@ -54,7 +55,7 @@ fn main() -> u8 {
   }
 
   local = zone.local(system.time_zone()) catch e { return io.report(2, "waterbrush: {e}") }
-  var scene = Scene.new(Studio.new(pages))
+  var scene = Scene.new(Studio.new(Turns.of_pages(pages)))
   ending = run_on_screen(edit scene, local) catch e {
     return io.report(1, "waterbrush: can't use the terminal: {e}")
   }

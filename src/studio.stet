@@ -1,9 +1,8 @@
 // Everything in the window: the stone, the weather, and what's written next and when.
-import time { TimeOfDay }
-import ./clock
+import zone { LocalTime }
 import ./layout { Half, Layout }
-import ./phrase { Page }
 import ./stone { Column, Row, Stone }
+import ./turns { Turns }
 import ./weather { Weather }
 import ./writing { Writing }
 
@@ -19,50 +18,40 @@ pub type Studio {
   pub readonly writing: Writing? = none,
   // The page that's being written, or else the last one that was.
   pub readonly caption: Text = "",
-  // The pages of the supplied phrases, which are written in turn, round and round. They're frozen
-  // because the screen's event loop copies the studio at every tick.
-  pub readonly pages: Frozen<List<Page>>,
-  pub readonly tells_time: Bool,
-  next_page: Size = 0,
+  pub readonly turns: Turns,
   half: Half = :upper,
   // How many ticks have passed since the last page was whole. It's 0 while the brush writes.
   waited: Size = 0,
 }
   claim @waited < most_wait_ticks and (@writing is none or @waited == 0)
 
-  claim @next_page < @pages.size or (@pages.is_empty() and @tells_time)
-
   // All that has been written of the page is legible, with the brush's reserve to spare.
   claim if @writing is some(writing) { not writing.is_whole() and writing.agrees_with(@stone, 0) }
 
   // Only a tick moves the brush, touches the stone or passes a page's turn.
   claim every method except [tick] {
-    identical((@writing, @stone, @pages, @next_page), old (@writing, @stone, @pages, @next_page))
-      and @waited == old @waited
+    identical((@writing, @stone, @waited), old (@writing, @stone, @waited))
+      and @turns.parts_left == old @turns.parts_left
+      and @turns.notices == old @turns.notices
+      and @turns.turn == old @turns.turn
   }
 
-// With no pages, it tells the time.
-pub fn Studio.new(take pages: List<Page>) -> Studio {
-  claim result.pages == pages and result.next_page == 0 and result.tells_time == pages.is_empty()
+pub fn Studio.new(take turns: Turns) -> Studio {
+  claim result.turns == turns
 
-  Studio { stone: Stone.new(), tells_time: pages.is_empty(), pages: Frozen.of(pages) }
+  Studio { stone: Stone.new(), turns }
 }
 
-// Changes between the time and the supplied phrases, from the next page on.
-pub fn Studio.switch_text(edit self) {
-  if not @pages.is_empty() { @tells_time = not @tells_time }
-}
+// Changes between the time and what's supplied, once the notice that has begun is finished.
+pub fn Studio.switch_text(edit self) { @turns.tells_time = not @turns.tells_time }
 
-pub fn Studio.tick(edit self, now: TimeOfDay) {
+pub fn Studio.tick(edit self, now: LocalTime) {
   // A page begins only on a patch that has no water anywhere on it.
   claim if old @writing is none and @writing is some(begun) { @stone.has_no_water_in(begun.patch) }
 
   // It begins as soon as that's so, from the first stroke of the page whose turn it is.
   claim if old @writing is none {
-    spec due = layout.arrange(
-      if old @tells_time { clock.page(now) } else { @pages[old @next_page] },
-      old @half,
-    )
+    spec due = layout.arrange((old @turns).next(now).0, old @half)
     match @writing {
       none => not @stone.has_no_water_in(due.patch)
       some(begun) => begun.is_start_of(due)
@@ -72,15 +61,15 @@ pub fn Studio.tick(edit self, now: TimeOfDay) {
   // Every tick of a wait is counted, so the limit on the count is one on the wait.
   claim @waited == if old @writing is none and @writing is none { old @waited + 1 } else { 0 }
 
-  // A supplied page's turn passes when it begins, and at no other time.
-  claim @next_page
-    == if old @writing is none and @writing is not none and not @tells_time {
-      (old @next_page + 1) % @pages.size
+  // A page's turn passes when it begins, and at no other time.
+  claim @turns
+    == if old @writing is none and @writing is not none {
+      (old @turns).next(now).1
     } else {
-      old @next_page
+      old @turns
     }
 
-  claim @tells_time == old @tells_time and @pages == old @pages and @weather == old @weather
+  claim @weather == old @weather
 
   // A page is never put aside for another, and gets further at every tick.
   claim if old @writing is some(earlier) and @writing is some(later) {
@@ -120,7 +109,8 @@ pub fn Studio.tick(edit self, now: TimeOfDay) {
     return
   }
 
-  page = if @tells_time { clock.page(now) } else { @pages[@next_page] }
+  // This is asked again at every tick of a wait, since what's due may have changed.
+  (page, turns) = @turns.next(now)
   arranged = layout.arrange(page, @half)
   if not @stone.is_dry(arranged.patch) {
     @waited += 1
@@ -131,5 +121,5 @@ pub fn Studio.tick(edit self, now: TimeOfDay) {
   @writing = Writing.new(arranged, @weather.rate())
   @caption = page.text()
   @half = @half.other()
-  if not @tells_time { @next_page = (@next_page + 1) % @pages.size }
+  @turns = turns
 }

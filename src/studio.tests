@@ -1,16 +1,20 @@
 import ./hangul { Syllable }
-import ./helpers { is_legible }
+import ./helpers { is_legible, local_time }
+import ./notice_file
+import ./phrase { Page }
 import ./stone { Patch }
 import ./weather { Level }
 
-const noon = TimeOfDay { hour: 12, minute: 0, second: 0, ms: 0 }
+const noon = local_time("2027-01-09 12:00")
 
 fn studio_with(phrases: [Str]) -> Studio {
-  Studio.new(phrases.flat_map(text => phrase.pages(text)))
+  Studio.new(Turns.of_pages(phrases.flat_map(text => phrase.pages(text))))
 }
 
+fn Studio.next_page(self) -> Page { @turns.next(noon).0 }
+
 // Runs until another page begins, and returns how many ticks the brush waited for it.
-fn begin_next(edit studio: Studio, now: TimeOfDay = noon) -> Int {
+fn begin_next(edit studio: Studio, now: LocalTime = noon) -> Int {
   while studio.writing is not none { studio.tick(now) }
   var waited = 0
   loop {
@@ -20,7 +24,7 @@ fn begin_next(edit studio: Studio, now: TimeOfDay = noon) -> Int {
   }
 }
 
-fn next_caption(edit studio: Studio, now: TimeOfDay = noon) -> Text {
+fn next_caption(edit studio: Studio, now: LocalTime = noon) -> Text {
   _ = begin_next(edit studio, now)
   studio.caption
 }
@@ -29,7 +33,7 @@ test "with no phrase it writes the time, as it is when the brush begins" {
   var studio = studio_with([])
   expect next_caption(edit studio) == "열두 시 정각"
   studio.switch_text()
-  expect next_caption(edit studio, noon.plus(1m)) == "열두 시 일 분"
+  expect next_caption(edit studio, local_time("2027-01-09 12:01")) == "열두 시 일 분"
 }
 
 test "phrases are written in turn, and the time can come between them" {
@@ -51,6 +55,42 @@ test "the parts of a long phrase are written in turn, and the time doesn't make 
   for caption in ["행복해", "봄", "사랑해 고마워"] { expect next_caption(edit studio) == caption }
 }
 
+fn studio_of(file: Str) -> Studio { Studio.new(Turns.new(notice_file.parse(file).notices)) }
+
+test "notices are written in turn, and the time alone waits for a notice's last part" {
+  var studio = studio_of("물\ntime\n여러분 안녕하십니까")
+  for caption in ["물", "열두 시 정각", "여러분", "안녕하십니까", "물", "열두 시 정각", "여러분"] {
+    expect next_caption(edit studio) == caption
+  }
+
+  studio.switch_text()
+  for caption in ["안녕하십니까", "열두 시 정각", "열두 시 정각", "열두 시 정각"] {
+    expect next_caption(edit studio) == caption
+  }
+
+  studio.switch_text()
+  expect next_caption(edit studio) == "물"
+}
+
+test "what's due is judged when the brush begins, and not earlier in the wait" {
+  var studio = studio_of("10:00-10:30 | 물")
+  whole_at = local_time("2027-01-09 10:29:50")
+  expect next_caption(edit studio, whole_at) == "물"
+  while studio.writing is not none { studio.tick(whole_at) }
+  var now = whole_at
+  while studio.writing is none {
+    now = now.plus(weather.tick) else panic("not a time")
+    studio.tick(now)
+  }
+
+  expect studio.caption == "열 시 반"
+}
+
+test "a due notice waits for its patch, though the patch of the one after it is dry" {
+  var studio = studio_of("가나다라\n물\n고마워요")
+  for caption in ["가나다라", "물", "고마워요"] { expect next_caption(edit studio) == caption }
+}
+
 test "a phrase waits for its own patch, and not for the rest of the stone" {
   var studio = studio_with(["가나다라", "고마워요", "물"])
   expect begin_next(edit studio) == 0
@@ -70,7 +110,7 @@ test "the sun shortens the wait" {
 
 const ticks_a_second = 25
 const mildest = Weather { sun: 0, breeze: 0 }
-const six_forty_one = TimeOfDay { hour: 6, minute: 41, second: 0, ms: 0 }
+const six_forty_one = local_time("2027-01-09 06:41")
 
 // Begins a page in the fiercest weather, turns that to the mildest six seconds later, and stops at
 // the tick when the page is whole. With no text, the page is the time.
@@ -126,7 +166,7 @@ fn is_whole_when_left(edit studio: Studio, page: Page, weather_at: fn(Int) -> We
 test "a page is whole when the brush leaves it, even if the weather turns as fierce as it can" {
   set_time_limit(120s)
   var studio = studio_with([each("새해 복 많이 받으세요", "뾟뾟뾟뾟뾟 뾟뾟뾟뾟뾟", "물")])
-  (page, turn) = (copy studio.pages[0], each(1, 40, 200, 500))
+  (page, turn) = (studio.next_page(), each(1, 40, 200, 500))
   expect is_whole_when_left(edit studio, page, ticks => {
     level = if ticks < turn { 0 } else { 4 }
     Weather { sun: level, breeze: level }
@@ -149,7 +189,7 @@ test "each part of any phrase is whole when the brush leaves it, in any changing
   set_time_limit(120s)
   parts = parts_of(spaced)
   spells = [first] + later
-  var studio = Studio.new(parts)
+  var studio = Studio.new(Turns.of_pages(parts))
   for part in parts {
     expect is_whole_when_left(edit studio, part, ticks => spells[ticks / 60 % spells.size])
   }
@@ -195,8 +235,8 @@ test "whatever the weather is or has been, a page fades and the next begins with
   is_time_next: Bool,
 ) {
   set_time_limit(120s)
-  var studio = Studio.new(parts_of(spaced))
-  expect is_whole_when_left(edit studio, copy studio.pages[0], ticks => if ticks < 150 {
+  var studio = Studio.new(Turns.of_pages(parts_of(spaced)))
+  expect is_whole_when_left(edit studio, studio.next_page(), ticks => if ticks < 150 {
     first
   } else {
     second

@@ -1,6 +1,6 @@
 // What the screen shows, and what each key does.
 import colors { ColorSupport }
-import time { TimeOfDay }
+import zone { LocalTime }
 import extra/term_ui as ui
 import extra/tui { Style }
 import ./brush { Brush }
@@ -17,13 +17,13 @@ pub type Scene { studio: Studio, sight: Sight, petals: Petals = Petals.new() }
 
 pub fn Scene.new(take studio: Studio) -> Scene { Scene { sight: Sight.of(studio.stone), studio } }
 
-fn Scene.tick(edit self, now: TimeOfDay) {
+fn Scene.tick(edit self, now: LocalTime) {
   @studio.tick(now)
   @sight.catch_up(@studio.stone)
   @petals.blow(@studio.weather.breeze)
 }
 
-pub fn show(edit scene: Scene, now: TimeOfDay, palette: ColorSupport) {
+pub fn show(edit scene: Scene, now: LocalTime, palette: ColorSupport) {
   // If the terminal falls behind, ticks are skipped for the brush and the weather alike.
   if ui.every("tick", weather.tick) { scene.tick(now) }
   handle_keys(edit scene.studio)
@@ -76,9 +76,9 @@ fn gauge(brush: Brush) -> Text {
 }
 
 fn controls(studio: Studio) -> Text {
-  switch = if studio.pages.is_empty() {
+  switch = if studio.turns.notices.is_empty() {
     ""
-  } else if studio.tells_time {
+  } else if studio.turns.tells_time {
     "t phrase next   "
   } else {
     "t time next   "

@@ -1,17 +1,20 @@
 import ./block { Stroke }
 import ./geometry { Point }
 import ./hangul { Final, Initial, Medial, Syllable }
+import ./helpers { local_time }
 import ./layout { Half }
-import ./phrase
+import ./phrase { Page }
 import ./stone
+import ./turns { Turns }
 
-const noon = TimeOfDay { hour: 12, minute: 0, second: 0, ms: 0 }
+const noon = local_time("2027-01-09 12:00")
 
-type Window { scene: Scene, session: ui.Session }
+type Window { pages: List<Page>, scene: Scene, session: ui.Session }
 
 fn Window.new(phrases: [Str], size: (Int, Int) = (80, 24)) -> Window {
   pages = phrases.flat_map(text => phrase.pages(text))
-  var window = Window { scene: Scene.new(Studio.new(pages)), session: ui.Session.new(size) }
+  scene = Scene.new(Studio.new(Turns.of_pages(pages)))
+  var window = Window { pages, scene, session: ui.Session.new(size) }
   _ = window.text()
   window
 }
@@ -203,7 +206,7 @@ fn are_seen_as_two(pixels: [List<F64>], upper: Stroke, lower: Stroke) -> Bool {
 fn Window.blurred(edit self, palette: ColorSupport, half: Half = :upper) -> Text {
   pixels = @pixels(palette)
   var found = ""
-  for square in layout.arrange(@scene.studio.pages[0], half).squares {
+  for square in layout.arrange(@pages[0], half).squares {
     bars = square.strokes().filter(stroke => stroke.letter is :upright(_) and not stroke.is_sweep)
     [upper, lower] = bars else continue
     if not are_seen_as_two(pixels, upper, lower) { found.push_char(square.syllable.symbol()) }
@@ -322,7 +325,7 @@ test "on 80 by 24 every bar of 봄 is seen apart, on the most crowded line in a 
   window.write_page()
 
   // Two are in ㅂ, one in ㅗ and two in ㅁ.
-  strokes = layout.arrange(window.scene.studio.pages[0], :upper).squares[0].strokes()
+  strokes = layout.arrange(window.pages[0], :upper).squares[0].strokes()
   bars = strokes.filter(stroke => stroke.path[0].y == stroke.path[1].y)
   pixels = window.pixels(each(ColorSupport.true_color, :no_color))
   expect bars.size == 5
@@ -333,7 +336,7 @@ test "on 80 by 24 the ㅗ of 복 has its post, or the greeting would read 븍" {
   var window = Window.new(["새해 복 많이 받으세요"])
   window.write_page()
   pixels = window.pixels(each(ColorSupport.true_color, :no_color))
-  strokes = layout.arrange(window.scene.studio.pages[0], :upper).squares[2].strokes()
+  strokes = layout.arrange(window.pages[0], :upper).squares[2].strokes()
   [post, _] = strokes.filter(stroke => stroke.letter is :flat(:o)) else panic("ㅗ has two strokes")
   (x, foot) = pixel_at(pixels, post.path[1])
   expect pixels[foot - 1][x] > pixels[foot - 1][x + 2] + 0.3
@@ -344,7 +347,7 @@ test "the ㅂ of 복 and 받 and the ㅁ of 많 are open from 80 by 24 up to 160
   palette = each(ColorSupport.true_color, :no_color)
   var window = Window.new(["새해 복 많이 받으세요"])
   window.write_page()
-  squares = layout.arrange(window.scene.studio.pages[0], :upper).squares
+  squares = layout.arrange(window.pages[0], :upper).squares
   syllables = [2, 3, 5].map(index => {
     squares[index].strokes().filter(stroke => stroke.path[0].y == stroke.path[1].y)
   })
@@ -363,7 +366,7 @@ test "without color, the ㅗ of 회 has its post, or 회사 would read 희사" {
   var window = Window.new(["우리 회사 이야기"])
   window.write_page()
   pixels = window.pixels(:no_color)
-  strokes = layout.arrange(window.scene.studio.pages[0], :upper).squares[2].strokes()
+  strokes = layout.arrange(window.pages[0], :upper).squares[2].strokes()
   [post, _] = strokes.filter(stroke => stroke.letter is :flat(:o)) else panic("ㅗ has two strokes")
   (x, foot) = pixel_at(pixels, post.path[1])
   expect pixels[foot - 1][x - 1..=x + 1].any(dark => dark > 0.3)
@@ -374,7 +377,7 @@ test "without color, the ㅊ of 좇 has its top stroke, or it would read as ㅈ"
   window.scene.studio.weather = weather.Weather { sun: 2, breeze: 0 }
   window.write_page()
   pixels = window.pixels(:no_color)
-  strokes = layout.arrange(window.scene.studio.pages[0], :upper).squares[0].strokes()
+  strokes = layout.arrange(window.pages[0], :upper).squares[0].strokes()
   top = strokes.first_where(stroke => stroke.letter is :consonant(:chieut)) else panic("no ㅊ")
   (x, y) = pixel_at(pixels, top.path[0].toward(top.path[1], 0.5))
   expect pixels[y][x] > 0.3
@@ -409,7 +412,7 @@ fn is_seen(pixels: [List<F64>], stroke: Stroke) -> Bool {
 fn Window.broken(edit self, palette: ColorSupport) -> Text {
   pixels = @pixels(palette)
   var found = ""
-  for square in layout.arrange(@scene.studio.pages[0], :upper).squares {
+  for square in layout.arrange(@pages[0], :upper).squares {
     if not square.strokes().all(stroke => is_seen(pixels, stroke)) {
       found.push_char(square.syllable.symbol())
     }
@@ -497,7 +500,7 @@ fn Eo.is_plain(self) -> Bool { @is_clear and @overhang >= @thickness > 0 }
 fn Window.misshapen(edit self, palette: ColorSupport, is_right: fn(Eo) -> Bool) -> Text {
   pixels = @pixels(palette)
   var found = ""
-  for square in layout.arrange(@scene.studio.pages[0], :upper).squares {
+  for square in layout.arrange(@pages[0], :upper).squares {
     if square.syllable.medial is :weo | :we and not is_right(eo_in(pixels, square)) {
       found.push_char(square.syllable.symbol())
     }
@@ -554,7 +557,7 @@ test "on 160 by 46 ㅝ and ㅞ show on any page in any weather, and are plain on
   var window = Window.new([text], (160, 46))
   window.write_page_in(ticks => spells[ticks / 60 % spells.size])
   expect window.misshapen(:true_color, eo => eo.is_clear and eo.overhang > 0) == ""
-  if window.scene.studio.pages[0].lines.all(line => line.sum(word => word.size) <= 3) {
+  if window.pages[0].lines.all(line => line.sum(word => word.size) <= 3) {
     expect window.misshapen(:true_color, eo => eo.is_plain()) == ""
   }
 }
