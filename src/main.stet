@@ -1,6 +1,7 @@
 // waterbrush [PHRASE...]
+// waterbrush --notices FILE
 //
-// Writes the time, or the phrases, in water on stone until the user quits.
+// Writes the time, the phrases or the notices in water on stone until the user quits.
 import cli
 import io
 import screen_io { ScreenIo }
@@ -8,16 +9,21 @@ import system
 import terminal
 import zone { Zone }
 import extra/term_ui as ui
+import ./notice_file { Fault }
 import ./phrase { Page }
 import ./studio { Studio }
 import ./turns { Turns }
 import ./view { Scene }
+import ./watch
 
 // Writes the time in Korean, in water on stone, or else each PHRASE in turn. A phrase is made of
 // Korean syllables and spaces. The arrow keys change the sun and the breeze, and q quits.
-data Options { phrases: List<Text> = [] }
+data Options {
+  phrases: List<Text> = [],
+  notices: cli.File?,  // write the notices in this file, each when it's due
+} where notices is none or phrases.is_empty(), "--notices can't be given together with phrases"
 
-Options is cli.Cli { phrases as "PHRASE" }
+Options is cli.Cli { phrases as "PHRASE", notices as "--notices FILE" }
 
 // How long the program has to finish after a signal such as SIGTERM.
 const time_to_stop = 5s
@@ -47,15 +53,48 @@ fn explain(problem: phrase.Problem) -> LogLine {
   }
 }
 
+fn explain_fault(fault: Fault) -> LogLine {
+  match fault {
+    :not_utf8 => "it isn't UTF-8"
+    :no_condition => "there's no condition before the |"
+    :not_a_condition(word) => "{word} isn't days such as 토일, hours, dates or only"
+    :repeated_kind(word) => "{word} is a second condition of its kind"
+    :bad_hours(word) => "{word} isn't hours such as 09:00-17:00, and only their end may be 24:00"
+    :empty_hours(word) => "{word} ends when it starts"
+    :bad_date(word) => "{word} isn't a real date such as 2027-02-06, or two with .. between them"
+    :backward_dates(word) => "{word} ends before it starts"
+    :bad_phrase(problem) => explain(problem)
+  }
+}
+
+fn explain_file(problem: watch.Problem) -> LogLine {
+  match problem {
+    :unreadable(error) => "the file of notices can't be read: {error}"
+    :too_large => "the file of notices is too large: it may have at most {watch.max_bytes} bytes"
+    :bad_line(bad) => "line {bad.number} of the notices is bad: {explain_fault(bad.fault)}"
+  }
+}
+
 fn main() -> u8 {
   options = cli.read<Options>("waterbrush") catch e { return cli.report(e) }
+  path = options.notices?.path() else return write_phrases(options.phrases)
+  file = watch.load(path) catch e { return io.report(2, "waterbrush: {explain_file(e)}") }
+  open_window(Turns.new(file.notices))
+}
+
+fn write_phrases(phrases: [Text]) -> u8 {
   var pages = List<Page>()
-  for text in options.phrases {
+  for text in phrases {
     pages += phrase.pages(text) catch e { return io.report(2, "waterbrush: {explain(e)}") }
   }
 
+  open_window(Turns.of_pages(pages))
+}
+
+// Returns the exit code.
+fn open_window(take turns: Turns) -> u8 {
   local = zone.local(system.time_zone()) catch e { return io.report(2, "waterbrush: {e}") }
-  var scene = Scene.new(Studio.new(Turns.of_pages(pages)))
+  var scene = Scene.new(Studio.new(turns))
   ending = run_on_screen(edit scene, local) catch e {
     return io.report(1, "waterbrush: can't use the terminal: {e}")
   }

@@ -73,3 +73,59 @@ test "it says so if there's no terminal" {
   Terminal.attached = false
   expect main() == 1 and Log.lines.any(line => line.contains("can't use the terminal"))
 }
+
+fn give_notices(text: [u8]) {
+  Fs.files["notices.txt"] = copy text
+  Env.arguments = ["--notices", "notices.txt"]
+}
+
+fn expect_refusal(message: Str) {
+  expect main() == 2 and not Terminal.has_set_mode and Stdout.out.is_empty()
+  expect Log.lines.any(line => line.contains(message))
+}
+
+test "it writes the first notice that's due by the local day and time" {
+  run_as_written()
+  Env.vars["TZ"] = "HST10"  // It's 23:00 on Sunday there, and 09:00 on Monday in UTC.
+  give_notices("월 | 달\n09:00-10:00 | 해\n일 23:00-24:00 | 별")
+  Stdin.after(1s, "q")
+  expect main() == 0 and Stdout.out.contains("별")
+}
+
+test "a bad line is refused by its number, before the screen is taken" {
+  (line, message) = each(
+    ("10:00-10:00 | 물", "ends when it starts"),
+    ("24:00-02:00 | 물", "only their end may be 24:00"),
+    ("9:00-17:00 | 물", "isn't hours"),
+    ("2027-02-29 | 물", "isn't a real date"),
+    ("2027-02-09..2027-02-06 | 물", "ends before it starts"),
+    ("월 화 | 물", "a second condition"),
+    ("월요일 | 물", "isn't days"),
+    ("월 |", "at least one Korean syllable"),
+    ("| 물", "no condition"),
+    ("open", "can't write o"),
+  )
+  give_notices("# the window\n\n{line}\n")
+  expect_refusal("line 3 ")
+  expect Log.lines[0].contains(message)
+}
+
+test "a file that can't be read is refused" {
+  Env.arguments = ["--notices", each("missing.txt", ".")]
+  expect_refusal("can't be read")
+}
+
+test "a file may have 100,000 bytes and no more" {
+  run_as_written()
+  give_notices("#".repeat(100_001))
+  expect_refusal("too large")
+  give_notices("#".repeat(100_000))
+  Stdin.after(1s, "q")
+  expect main() == 0 and Stdout.out.contains("아홉 시 정각")
+}
+
+test "notices together with phrases are refused" {
+  give_notices("물")
+  Env.arguments.push("봄")
+  expect_refusal("together with phrases")
+}
