@@ -1,5 +1,5 @@
 // waterbrush [PHRASE...]
-// waterbrush --notices FILE
+// waterbrush --notices FILE [--at MOMENT]
 //
 // Writes the time, the phrases or the notices in water on stone until the user quits.
 import cli
@@ -9,6 +9,8 @@ import system
 import terminal
 import zone { Zone }
 import extra/term_ui as ui
+import ./ahead
+import ./notice { Notice }
 import ./notice_file { Fault }
 import ./phrase { Page }
 import ./studio { Studio }
@@ -18,12 +20,21 @@ import ./watch
 
 // Writes the time in Korean, in water on stone, or else each PHRASE in turn. A phrase is made of
 // Korean syllables and spaces. The arrow keys change the sun and the breeze, and q quits.
+//
+// Each line of a file of notices is a phrase or the word time. Conditions and a | may stand before
+// it: days (토일), hours (10:00-19:00), dates (2027-02-06 or 2027-02-06..2027-02-09), and only,
+// which puts the other notices aside while this one is due. A line that begins with # is skipped.
 data Options {
   phrases: List<Text> = [],
-  notices: cli.File?,  // write the notices in this file, each when it's due
-} where notices is none or phrases.is_empty(), "--notices can't be given together with phrases"
+  notices: cli.File?,  // write this file's notices in turn, each when it's due
+  at: Text?,           // just print the notices due at a local time, such as "2027-01-09 10:00"
+}
+  where notices is none or phrases.is_empty(), "--notices can't be given together with phrases",
+    at is none or notices is not none, "--at needs --notices"
 
-Options is cli.Cli { phrases as "PHRASE", notices as "--notices FILE" }
+Options is cli.Cli {
+  phrases as "PHRASE", notices as "--notices FILE", at as "--at MOMENT"
+}
 
 // How long the program has to finish after a signal such as SIGTERM.
 const time_to_stop = 5s
@@ -79,7 +90,18 @@ fn main() -> u8 {
   options = cli.read<Options>("waterbrush") catch e { return cli.report(e) }
   path = options.notices?.path() else return write_phrases(options.phrases)
   file = watch.load(path) catch e { return io.report(2, "waterbrush: {explain_file(e)}") }
+  if options.at is some(moment) { return print_due(file.notices, moment) }
   open_window(Turns.new(file.notices))
+}
+
+fn print_due(notices: [Notice], moment: Str) -> u8 {
+  now = ahead.parse_moment(moment) else return io.report(
+    2,
+    "waterbrush: --at takes a real date and time, such as \"2027-01-09 10:00\"",
+  )
+
+  for line in ahead.report(notices, now) { Console.print(line) }
+  0
 }
 
 fn write_phrases(phrases: [Text]) -> u8 {

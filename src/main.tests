@@ -129,3 +129,27 @@ test "notices together with phrases are refused" {
   Env.arguments.push("봄")
   expect_refusal("together with phrases")
 }
+
+test "--at prints what's due, and needs no terminal" {
+  Terminal.attached = false
+  (text, printed) = each(
+    ("time\n월 | 물\n\n토 | 여러분 안녕하십니까", "1 세 시 오 분\n4 여러분 / 안녕하십니까\n"),
+    ("", "- 세 시 오 분\n"),
+  )
+  give_notices(text)
+  Env.arguments += ["--at", "2027-01-09 15:05"]
+  expect main() == 0 and Stdout.out == printed.bytes and Log.lines.is_empty()
+}
+
+test "--at refuses a bad moment or a bad file" {
+  (text, moment, message) =
+    each(("물", "2027-02-29 10:00", "--at takes"), ("물\nopen", "2027-01-09 10:00", "line 2 "))
+  give_notices(text)
+  Env.arguments += ["--at", moment]
+  expect_refusal(message)
+}
+
+test "--at is refused without --notices" {
+  Env.arguments = ["--at", "2027-01-09 10:00"]
+  expect_refusal("--at needs --notices")
+}

@@ -99,6 +99,6 @@ fn parse_dates(word: Str) -> Dates {
 }
 
 // Takes only HH:MM, with no seconds.
-fn parse_time(text: Str) -> TimeOfDay? {
+pub fn parse_time(text: Str) -> TimeOfDay? {
   if text.size == 5 { TimeOfDay.parse(text) } else { none }
 }
