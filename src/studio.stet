@@ -1,6 +1,7 @@
 // Everything in the window: the stone, the weather, and what's written next and when.
 import zone { LocalTime }
 import ./layout { Half, Layout }
+import ./notice { Notice }
 import ./stone { Column, Row, Stone }
 import ./turns { Turns }
 import ./weather { Weather }
@@ -28,12 +29,15 @@ pub type Studio {
   // All that has been written of the page is legible, with the brush's reserve to spare.
   claim if @writing is some(writing) { not writing.is_whole() and writing.agrees_with(@stone, 0) }
 
-  // Only a tick moves the brush, touches the stone or passes a page's turn.
+  // Only a tick moves the brush, touches the stone or passes the turn of a notice's part.
   claim every method except [tick] {
     identical((@writing, @stone, @waited), old (@writing, @stone, @waited))
       and @turns.parts_left == old @turns.parts_left
-      and @turns.notices == old @turns.notices
-      and @turns.turn == old @turns.turn
+  }
+
+  // Nothing else moves the turn, apart from new notices.
+  claim every method except [tick, change_notices] {
+    @turns.notices == old @turns.notices and @turns.turn == old @turns.turn
   }
 
 pub fn Studio.new(take turns: Turns) -> Studio {
@@ -44,6 +48,12 @@ pub fn Studio.new(take turns: Turns) -> Studio {
 
 // Changes between the time and what's supplied, once the notice that has begun is finished.
 pub fn Studio.switch_text(edit self) { @turns.tells_time = not @turns.tells_time }
+
+pub fn Studio.change_notices(edit self, take notices: List<Notice>) {
+  claim @turns.notices == old notices and @turns.turn == 0
+
+  @turns.change_to(notices)
+}
 
 pub fn Studio.tick(edit self, now: LocalTime) {
   // A page begins only on a patch that has no water anywhere on it.

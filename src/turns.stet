@@ -36,6 +36,14 @@ pub fn Turns.of_pages(pages: [Page]) -> Turns {
   Turns.new(pages.map(page => Notice { content: :phrase([page]) }))
 }
 
+// Starts again from the top, once the notice that has begun is finished.
+pub fn Turns.change_to(edit self, take notices: List<Notice>) {
+  claim @notices == old notices and @turn == 0
+  claim @parts_left == old @parts_left and @tells_time == old @tells_time
+
+  (@notices, @turn) = (Frozen.of(notices), 0)
+}
+
 // How many notices come before the one at `place`, going round from the turn.
 spec fn Turns.distance_to(self, place: Int) -> Int {
   if place >= @turn { place - @turn } else { place + @notices.size - @turn }

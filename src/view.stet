@@ -8,14 +8,27 @@ import ./petals { Petals }
 import ./picture
 import ./sight { Sight }
 import ./studio { Studio }
+import ./watch { InForce }
 import ./weather { Level, max_level }
 import ./writing { Writing }
 
 const gauge_width = 10
 
-pub type Scene { studio: Studio, sight: Sight, petals: Petals = Petals.new() }
+pub type Scene {
+  studio: Studio,
+  sight: Sight,
+  petals: Petals = Petals.new(),
+  // It's none if there's no file of notices.
+  in_force: InForce? = none,
+}
 
 pub fn Scene.new(take studio: Studio) -> Scene { Scene { sight: Sight.of(studio.stone), studio } }
+
+// Takes up the file's notices, unless the studio has these already.
+pub fn Scene.follow(edit self, take latest: InForce) {
+  if @in_force?.edition != latest.edition { @studio.change_notices(latest.file.notices) }
+  @in_force = latest
+}
 
 fn Scene.tick(edit self, now: LocalTime) {
   @studio.tick(now)
@@ -42,7 +55,23 @@ pub fn show(edit scene: Scene, now: LocalTime, palette: ColorSupport) {
     }
   })
 
-  ui.row(padding: (1, 0), () => ui.label(controls(studio)))
+  // A row of its own would take the stone below the size that its strokes need.
+  ui.row(gap: 2, padding: (1, 0), () => {
+    if scene.in_force is some(in_force) and in_force.problem is some(problem) {
+      ui.label(warning(problem), style: Style { bold: true, reverse: true })
+    }
+
+    ui.label(controls(studio, has_file: scene.in_force is not none), width: :fill)
+  })
+}
+
+// On 80 columns, the keys leave room for 23 characters.
+fn warning(problem: watch.Problem) -> Text {
+  match problem {
+    :unreadable(_) => "file can't be read"
+    :too_large => "file is too large"
+    :bad_line(bad) => "file line {bad.number} is bad"
+  }
 }
 
 fn handle_keys(edit studio: Studio) {
@@ -75,11 +104,11 @@ fn gauge(brush: Brush) -> Text {
   "█".repeat(full) + "░".repeat(gauge_width - full)
 }
 
-fn controls(studio: Studio) -> Text {
-  switch = if studio.turns.notices.is_empty() {
+fn controls(studio: Studio, has_file: Bool) -> Text {
+  switch = if studio.turns.notices.is_empty() and not has_file {
     ""
   } else if studio.turns.tells_time {
-    "t phrase next   "
+    if has_file { "t notice next   " } else { "t phrase next   " }
   } else {
     "t time next   "
   }

@@ -1,8 +1,10 @@
+import io
 import ./block { Stroke }
 import ./geometry { Point }
 import ./hangul { Final, Initial, Medial, Syllable }
 import ./helpers { local_time }
 import ./layout { Half }
+import ./notice_file { BadLine }
 import ./phrase { Page }
 import ./stone
 import ./turns { Turns }
@@ -102,6 +104,82 @@ test "the writing carries on through a resize" {
   _ = window.text()
   window.session.resize((60, 8))
   expect window.text().contains("writing ㅜ") and window.text().contains("▓")
+}
+
+fn Window.of_file(text: Str) -> Window {
+  var window = Window.new([])
+  window.scene.follow(InForce.new(notice_file.parse(text)))
+  window
+}
+
+fn Window.change_file(edit self, change: fn(edit InForce)) {
+  var latest = @scene.in_force else panic("it has no file")
+  change(edit latest)
+  @scene.follow(latest)
+}
+
+fn Window.save(edit self, text: Str) {
+  file = notice_file.parse(text)
+  @change_file((edit latest) => latest.accept(file))
+}
+
+// Stops as the last of `count` more pages begins, and returns their captions.
+fn Window.captions(edit self, count: Size) -> Text {
+  var captions = List<Text>()
+  for _ in 0..count {
+    while @scene.studio.writing is not none { @scene.tick(noon) }
+    while @scene.studio.writing is none { @scene.tick(noon) }
+    captions.push(@scene.studio.caption)
+  }
+
+  captions.join(", ")
+}
+
+test "a new file starts from the top, once the notice that has begun is finished" {
+  var window = Window.of_file("물\ntime\n여러분 안녕하십니까")
+  expect window.captions(3) == "물, 열두 시 정각, 여러분"
+  for _ in 0..100 { window.scene.tick(noon) }
+  before = window.text()
+  window.save("봄\n꽃")
+  expect window.text() == before
+  expect window.captions(4) == "안녕하십니까, 봄, 꽃, 봄"
+}
+
+test "the same text keeps the turn, even after a bad file, and any other text doesn't" {
+  var window = Window.of_file("봄\n꽃\n눈")
+  expect window.captions(1) == "봄"
+  window.change_file((edit latest) => latest.reject(:too_large))
+  window.save("봄\r\n꽃\r\n눈\r\n")
+  expect window.captions(1) == "꽃"
+  window.save("봄\n꽃\n눈\n# a comment")
+  expect window.captions(1) == "봄"
+}
+
+test "t works while the file is empty, and outlasts a change to it" {
+  var window = Window.of_file("")
+  expect window.text().contains("t time next")
+  expect window.after_keys("t").contains("t notice next")
+  window.save("물")
+  expect window.captions(1) == "열두 시 정각"
+  expect window.after_keys("t").contains("t time next") and window.captions(1) == "물"
+}
+
+test "on 80 by 24 a warning stands beside all the keys until it's mended, and moves nothing else" {
+  (problem, words) = each(
+    (watch.Problem.bad_line(BadLine { number: 2, fault: :no_condition }), "file line 2 is bad"),
+    (:bad_line(BadLine { number: 100_000, fault: :not_utf8 }), "file line 100000 is bad"),
+    (:unreadable(io.error("notices.txt", :missing)), "file can't be read"),
+    (:too_large, "file is too large"),
+  )
+  var window = Window.of_file("새해 복 많이 받으세요")
+  window.write_page()
+  before = window.after_keys("t")
+  window.change_file((edit latest) => latest.reject(problem))
+  warned = window.text()
+  expect warned.lines()[..23] == before.lines()[..23]
+  expect warned.lines()[23] == " {words} {before.lines()[23]}"
+  window.save("새해 복 많이 받으세요")
+  expect window.text() == before
 }
 
 // Writes the next page without drawing it, and stops at the tick when it's whole.

@@ -11,6 +11,37 @@ const first_patience = 5s
 
 pub type Problem = unreadable(io.Error) | too_large | bad_line(BadLine)
 
+pub type InForce {
+  // The last good file. It's frozen because the screen's event loop copies it at every tick.
+  pub readonly file: Frozen<NoticeFile>,
+  // How many times its text has changed.
+  pub readonly edition: Size = 0,
+  // What's wrong with the file on the disk, until that's mended.
+  pub readonly problem: Problem? = none,
+}
+
+pub fn InForce.new(take file: NoticeFile) -> InForce { InForce { file: Frozen.of(file) } }
+
+pub fn InForce.accept(edit self, take file: NoticeFile) {
+  claim @problem is none and @file.lines == (old file).lines
+
+  // The same text changes nothing.
+  claim if (old file).lines == old @file.lines {
+    @edition == old @edition and @file == old @file
+  } else {
+    @edition == old @edition + 1 and @file.notices == (old file).notices
+  }
+
+  @problem = none
+  if file.lines != @file.lines { (@file, @edition) = (Frozen.of(file), @edition + 1) }
+}
+
+pub fn InForce.reject(edit self, take problem: Problem) {
+  claim @problem is not none and @file == old @file and @edition == old @edition
+
+  @problem = problem
+}
+
 pub fn load(path: Path) -> NoticeFile { parse(read(path, first_patience)) }
 
 // A disk that hangs, or a pipe that nobody writes to, holds up only this task, and not for long.
