@@ -6,6 +6,7 @@ import cli
 import io
 import screen_io { ScreenIo }
 import system
+import tasks
 import terminal
 import zone { Zone }
 import extra/term_ui as ui
@@ -16,7 +17,7 @@ import ./phrase { Page }
 import ./studio { Studio }
 import ./turns { Turns }
 import ./view { Scene }
-import ./watch
+import ./watch { InForce, Watched }
 
 // Writes the time in Korean, in water on stone, or else each PHRASE in turn. A phrase is made of
 // Korean syllables and spaces. The arrow keys change the sun and the breeze, and q quits.
@@ -40,11 +41,16 @@ Options is cli.Cli {
 const time_to_stop = 5s
 
 // Takes over the terminal, runs the view until it ends, and then puts the terminal back.
-fn run_on_screen(edit scene: Scene, local: Zone) -> ui.Ending {
+fn run_on_screen(
+  edit scene: Scene,
+  local: Zone,
+  in_force: concurrent fn() -> InForce?,
+) -> ui.Ending {
   (ending, received) = terminal.full_screen(time_to_stop, screen => with ScreenIo = screen.io() {
     palette = ScreenIo.palette()
     options = ui.Options { uses_mouse: false }
     ui.run(edit scene, options, (edit draft, edit provider) => with ui.View = edit provider {
+      if in_force() is some(latest) { draft.follow(latest) }
       view.show(edit draft, local.to_local(Clock.now()), palette)
     })
   })
@@ -91,7 +97,9 @@ fn main() -> u8 {
   path = options.notices?.path() else return write_phrases(options.phrases)
   file = watch.load(path) catch e { return io.report(2, "waterbrush: {explain_file(e)}") }
   if options.at is some(moment) { return print_due(file.notices, moment) }
-  open_window(Turns.new(file.notices))
+  with Watched = InForce.new(file) {
+    tasks.cancel_when(() => open_window([], () => Watched.latest()), () => watch.keep_up(path))
+  }
 }
 
 fn print_due(notices: [Notice], moment: Str) -> u8 {
@@ -110,14 +118,14 @@ fn write_phrases(phrases: [Text]) -> u8 {
     pages += phrase.pages(text) catch e { return io.report(2, "waterbrush: {explain(e)}") }
   }
 
-  open_window(Turns.of_pages(pages))
+  open_window(pages, () => none)
 }
 
-// Returns the exit code.
-fn open_window(take turns: Turns) -> u8 {
+// Returns the exit code. `in_force` gives the file of notices as it is by now, if there is one.
+fn open_window(pages: [Page], in_force: concurrent fn() -> InForce?) -> u8 {
   local = zone.local(system.time_zone()) catch e { return io.report(2, "waterbrush: {e}") }
-  var scene = Scene.new(Studio.new(turns))
-  ending = run_on_screen(edit scene, local) catch e {
+  var scene = Scene.new(Studio.new(Turns.of_pages(pages)))
+  ending = run_on_screen(edit scene, local, in_force) catch e {
     return io.report(1, "waterbrush: can't use the terminal: {e}")
   }
 

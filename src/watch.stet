@@ -1,4 +1,4 @@
-// Reads the file of notices from the disk.
+// Reads the file of notices from the disk, and keeps up with its changes.
 import cores
 import io
 import tasks
@@ -8,6 +8,12 @@ pub const max_bytes = 100_000
 
 // A disk may have to wake up first.
 const first_patience = 5s
+
+// An editor may empty or remove the file as it saves, so a change has to last before it counts.
+// It has to count within five seconds too, even if the file never rests or the disk never answers.
+const look_interval = 200ms
+const time_to_settle = 1s
+const patience = 3s
 
 pub type Problem = unreadable(io.Error) | too_large | bad_line(BadLine)
 
@@ -42,22 +48,64 @@ pub fn InForce.reject(edit self, take problem: Problem) {
   @problem = problem
 }
 
-pub fn load(path: Path) -> NoticeFile { parse(read(path, first_patience)) }
+pub fn InForce.latest(self) -> InForce { self }
 
-// A disk that hangs, or a pipe that nobody writes to, holds up only this task, and not for long.
-fn read(path: Path, patience: Duration) -> List<u8> {
-  tasks.limit_waits(
-    patience,
-    () => cores.without_blocking(() => io.read(path, max_bytes)),
-  ) catch e {
-    match e {
-      io.Error(error) if error.reason is :too_large => fail Problem.too_large
-      io.Error(error) => fail Problem.unreadable(error)
-      cores.Interrupted(_) => fail Problem.unreadable(io.error(path, :busy))
-    }
+// `keep_up` changes it, and the screen reads it.
+pub shared port Watched = InForce { accept, reject, latest }
+
+type Reading = bytes(List<u8>) | failed(Problem)
+
+fn Reading.file(self) -> NoticeFile {
+  match self {
+    :bytes(bytes) => notice_file.parse(bytes) catch bad { fail Problem.bad_line(bad) }
+    :failed(problem) => fail problem
   }
 }
 
-fn parse(bytes: [u8]) -> NoticeFile {
-  notice_file.parse(bytes) catch bad { fail Problem.bad_line(bad) }
+// Reads the file at the start, when it may also be a pipe.
+pub fn load(path: Path) -> NoticeFile {
+  tasks.limit_waits(first_patience, () => read(path, may_be_a_pipe: true)).file()
+}
+
+// Looks at the file again and again, until it's canceled. It goes by the name and the bytes, so it
+// makes no difference how the file is saved, or what time is on it.
+pub fn keep_up(path: Path) {
+  var counted: Reading? = none, seen: Reading? = none
+  var last_changed = Clock.monotonic(), last_counted = Clock.monotonic()
+  while tasks.sleep(look_interval) is :woke {
+    started = Clock.monotonic()
+    reading = tasks.cancel_when(() => read(path, may_be_a_pipe: false), () => warn_if_stuck(path))
+    now = Clock.monotonic()
+    if now - started >= patience { counted = none }  // So that the warning goes.
+    if reading != seen { (seen, last_changed) = (reading, now) }
+    if reading != counted {
+      if now - last_changed < time_to_settle and now - last_counted < patience { continue }
+      Watched.accept(reading.file()) catch problem { Watched.reject(problem) }
+      counted = reading
+    }
+
+    last_counted = now
+  }
+}
+
+// A read that's stuck isn't given up for another, since each would keep a thread.
+fn warn_if_stuck(path: Path) {
+  if tasks.sleep(patience) is :woke { Watched.reject(:unreadable(io.error(path, :busy))) }
+  _ = tasks.sleep(forever)
+}
+
+// A disk that hangs holds up only this task. A pipe can be read just once, and then looks empty.
+fn read(path: Path, may_be_a_pipe: Bool) -> Reading {
+  :bytes(
+    cores.without_blocking(() => {
+      file = io.open(path)
+      if file.stat().kind is :pipe and not may_be_a_pipe { fail file.error(:not_file) }
+      file.read_all(max_bytes)
+    }) catch e {
+      return :failed(match e {
+        io.Error(error) => if error.reason is :too_large { :too_large } else { :unreadable(error) }
+        cores.Interrupted(_) => :unreadable(io.error(path, :busy))
+      })
+    }
+  )
 }
