@@ -293,3 +293,83 @@ fn check_tick(edit studio: Studio) {
 fn holds(area: Patch?, x: Int, y: Int) -> Bool {
   area is some(patch) and patch.left <= x <= patch.right and patch.top <= y <= patch.bottom
 }
+
+type Hour = Int where 0 <= it <= 3
+type Choice = Int where 0 <= it < texts.size
+
+// A notice whose hours start at `from`, and last for one hour more than `length`.
+data Posted { text: Choice, from: Hour, length: Hour, is_only: Bool }
+type Board = List<Posted> where it.size <= 5
+type Event = post(Board) | press_t | set_hour(Hour) | set_weather(Weather)
+type Events = List<Event> where it.size <= 10
+
+const texts = ["물", "time", "가나다라", "여러분 안녕하십니까 반갑습니다"]
+
+fn notices_on(board: Board) -> List<Notice> {
+  lines = board.map(one => {
+    only = if one.is_only { "only" } else { "" }
+    "0{one.from}:00-0{one.from + one.length + 1}:00 {only} | {texts[one.text]}"
+  })
+
+  notice_file.parse(lines.join("\n")).notices
+}
+
+// The rules for turns, as the ticket words them.
+type Model { board: Board, last: Int = -1, to_finish: List<Text> = [], is_time_alone: Bool = false }
+
+fn Model.begin(edit self, hour: Hour) -> Text {
+  if not @to_finish.is_empty() { return @to_finish.remove(0) }
+  told = ["열두", "한", "두", "세"][hour] + " 시 정각"
+  if @is_time_alone { return told }
+  are_met = @board.map(one => one.from <= hour <= one.from + one.length)
+  has_only = any place, one in @board { are_met[place] and one.is_only }
+  for step in 1..=@board.size {
+    place = (@last + step) % @board.size
+    if not are_met[place] or (has_only and not @board[place].is_only) { continue }
+    @last = place
+    text = texts[@board[place].text]
+    if text == "time" { return told }
+    if not text.has(' ') { return text }
+    @to_finish = ["안녕하십니까", "반갑습니다"]
+    return "여러분"
+  }
+
+  told
+}
+
+test "whatever the file, the clock and the keys do, each page is the model's, dry, whole and soon" (
+  first: Board,
+  events: Events,
+) {
+  set_time_limit(120s)
+  var studio = Studio.new(Turns.new(notices_on(first))), model = Model { board: first }
+  var now = local_time("2027-01-09 00:00"), waited = 0
+  var begun: Layout? = none
+  for event in events + [:press_t] {
+    match event {
+      :post(board) => {
+        studio.change_notices(notices_on(board))
+        (model.board, model.last) = (board, -1)
+      }
+      :press_t => {
+        studio.switch_text()
+        model.is_time_alone = not model.is_time_alone
+      }
+      :set_hour(hour) => now.time.hour = hour
+      :set_weather(sky) => studio.weather = sky
+    }
+
+    for _ in 0..20 * ticks_a_second {
+      (was_writing, half, before) = (studio.writing is not none, studio.half, copy studio.turns)
+      studio.tick(now)
+      waited = if studio.writing is none { waited + 1 } else { 0 }
+      expect waited < 60 * ticks_a_second
+      if not was_writing and studio.writing is some(writing) {
+        expect studio.caption == model.begin(now.time.hour) and studio.stone.is_dry(writing.patch)
+        begun = layout.arrange(before.next(now).0, half)
+      } else if was_writing and studio.writing is none {
+        expect begun is some(page) and is_legible(page, studio.stone)
+      }
+    }
+  }
+}

@@ -26,6 +26,13 @@ pub fn Scene.new(take studio: Studio) -> Scene { Scene { sight: Sight.of(studio.
 
 // Takes up the file's notices, unless the studio has these already.
 pub fn Scene.follow(edit self, take latest: InForce) {
+  claim @in_force == old latest
+  claim if old @in_force?.edition == (old latest).edition {
+    @studio.turns == old @studio.turns
+  } else {
+    @studio.turns.notices == (old latest).file.notices and @studio.turns.turn == 0
+  }
+
   if @in_force?.edition != latest.edition { @studio.change_notices(latest.file.notices) }
   @in_force = latest
 }
