@@ -58,6 +58,8 @@ None.
   other line ends aren't a change, and nor is mending the file back to the text that's in force.
 - A change counts once the file has stayed the same for a second, so that a save that's under way
   isn't taken for an empty or a missing file. A file that never rests still counts in five seconds.
+- At the start, a file that doesn't answer in five seconds can't be read. A pipe is read only at the
+  start, and after that counts as a file that can't be read.
 - The warning about the file stands before the keys on the last line, so the stone keeps its size.
-- With `--notices`, t works even while the file has no notices, and a change to the file doesn't undo it.
+- With `--notices`, t works even while the file has no notices, and changing the file doesn't undo it.
 - `--at` takes its moment as a wall clock shows it, and doesn't look at the time zone.
