@@ -24,6 +24,11 @@ None.
 11. A notice that has begun is finished, each part once and in order.
 12. Whatever the file of notices does, every page still begins on a dry patch, within a minute, and
     is whole before it dries.
+13. A phrase's mark (!, ? or a full stop) is written once, in its last part, after everything else in
+    it. The time has no mark.
+14. A phrase has the same parts with a mark as without it. One without a mark leaves no room for one.
+15. A mark stands just to the right of the last syllable, on its line and clear of it. From 80 by 24
+    up, the three marks can be told apart.
 
 ## Other rules
 - The time is the one at which the brush begins, on a 12-hour clock with no word for morning or
@@ -38,6 +43,8 @@ None.
 - A caption has a space only where the phrase has one, and never at a cut.
 - A phrase or a part takes one line if it has up to four syllables, or five with at most one space.
   Otherwise it takes two, broken where the wider is narrowest, and in a tie the first is the longer.
+- A mark doesn't move a line's break either. It's centered with its line, and if that line then
+  wouldn't fit on the stone, the page is written a little smaller.
 - In steady weather, the brush aims for a phrase to stay whole for 15 seconds. If the weather turns
   fierce as it writes, the phrase may be whole only for a moment.
 - The sun and the breeze each go from 0 to 4, and start at 2 and 1. The stone dries even at 0.
