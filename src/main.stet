@@ -11,6 +11,7 @@ import terminal
 import zone { Zone }
 import extra/term_ui as ui
 import ./ahead
+import ./end_mark
 import ./notice { Notice }
 import ./notice_file { Fault }
 import ./phrase { Page }
@@ -20,7 +21,8 @@ import ./view { Scene }
 import ./watch { InForce, Watched }
 
 // Writes the time in Korean, in water on stone, or else each PHRASE in turn. A phrase is made of
-// Korean syllables and spaces. The arrow keys change the sun and the breeze, and q quits.
+// Korean syllables and spaces, and may have one !, ? or . directly after its last syllable. The
+// arrow keys change the sun and the breeze, and q quits.
 //
 // Each line of a file of notices is a phrase or the word time. Conditions and a | may stand before
 // it: days (토일), hours (10:00-19:00), dates (2027-02-06 or 2027-02-06..2027-02-09), and only,
@@ -60,12 +62,19 @@ fn run_on_screen(
   ending
 }
 
+const where_a_mark_stands: LogLine =
+  "one !, ? or . may stand directly after a phrase's last syllable"
+
 fn explain(problem: phrase.Problem) -> LogLine {
   match problem {
     :blank => "a phrase needs at least one Korean syllable"
     :not_a_syllable(char) => {
       shown: Text = "{char}"
-      "can't write {shown}: a phrase can have only Korean syllables and spaces"
+      if end_mark.of_char(char) is not none {
+        "can't write {shown} there: {where_a_mark_stands}"
+      } else {
+        "can't write {shown}: a phrase can have only Korean syllables and spaces, and {where_a_mark_stands}"
+      }
     }
   }
 }
@@ -80,6 +89,7 @@ fn explain_fault(fault: Fault) -> LogLine {
     :empty_hours(word) => "{word} ends when it starts"
     :bad_date(word) => "{word} isn't a real date such as 2027-02-06, or two with .. between them"
     :backward_dates(word) => "{word} ends before it starts"
+    :mark_after_time => "time can't have a mark: {where_a_mark_stands}"
     :bad_phrase(problem) => explain(problem)
   }
 }

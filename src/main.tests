@@ -153,3 +153,23 @@ test "--at is refused without --notices" {
   Env.arguments = ["--at", "2027-01-09 10:00"]
   expect_refusal("--at needs --notices")
 }
+
+test "--at prints a mark at the end of a notice's last part" {
+  give_notices("물!\n토 | 누구요?\n우리들은 기다리겠습니다.\n봄 소식!  \n")
+  Env.arguments += ["--at", "2027-01-09 10:00"]
+  expect main() == 0
+  expect Stdout.out == "1 물!\n2 누구요?\n3 우리들은 / 기다리겠습니다.\n4 봄 소식!\n".bytes
+}
+
+test "a misplaced mark or other punctuation is refused, and the message says where one may stand" {
+  text = each("!", "물 !", "!물", "물! 불", "물!!", "물?!", "물...", "물,", "물！", "time!")
+  if each(false, true) {
+    give_notices("# the window\n\n{text}\n")
+    expect_refusal("line 3 ")
+  } else {
+    Env.arguments = [text]
+    expect_refusal("can't write")
+  }
+
+  expect Log.lines[0].contains("one !, ? or . may stand directly after a phrase's last syllable")
+}

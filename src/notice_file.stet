@@ -1,6 +1,7 @@
 // Reads the text of a file of notices.
 import time { Date, TimeOfDay }
 import unicode
+import ./end_mark
 import ./notice { Conditions, Content, Dates, Hours, Minute, Notice, Weekday, minutes_a_day }
 import ./phrase
 
@@ -21,6 +22,7 @@ pub type Fault =
   | empty_hours(Text)
   | bad_date(Text)
   | backward_dates(Text)
+  | mark_after_time
   | bad_phrase(phrase.Problem)
 
 // Fails with the first bad line.
@@ -48,6 +50,7 @@ fn parse_notice(line: Str, line_number: Size) -> Notice {
 
 fn parse_content(text: Str) -> Content {
   if unicode.trim(text) == "time" { return :time }
+  if end_mark.split_off(text).0 == "time" { fail Fault.mark_after_time }
   :phrase(phrase.pages(text) catch problem { fail Fault.bad_phrase(problem) })
 }
 

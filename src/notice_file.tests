@@ -33,6 +33,10 @@ test fault_in {
   "open"                               => :bad_phrase(:not_a_syllable('o'))
   "time 물"                            => :bad_phrase(:not_a_syllable('t'))
   " # not at the start"                => :bad_phrase(:not_a_syllable('#'))
+  "time!"                              => :mark_after_time
+  "월 | time. "                        => :mark_after_time
+  "월 | ?"                             => :bad_phrase(:not_a_syllable('?'))
+  "월 | 물?  "                         => none
   "월 물"                              => none
   "월|물"                              => none
   "\t \u{3000}"                        => none

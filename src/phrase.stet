@@ -1,5 +1,6 @@
 // Reads a phrase, and breaks it into pages that fit on the stone.
 import unicode
+import ./end_mark { EndMark }
 import ./hangul { Syllable }
 
 // A line's width is counted in tenths of a syllable.
@@ -16,8 +17,9 @@ pub type Word = List<Syllable> where not it.is_empty()
 pub type Line = List<Word> where not it.is_empty() and fits_on_a_line(it)
 
 // What the stone shows at once: a whole phrase, or a part of a long one. If it `breaks_in_a_word`,
-// the phrase has no space between its two lines.
-pub data Page { lines: List<Line>, breaks_in_a_word: Bool = false } where 1 <= lines.size <= 2
+// the phrase has no space between its two lines. The mark follows the last syllable.
+pub data Page { lines: List<Line>, breaks_in_a_word: Bool = false, mark: EndMark? = none }
+  where 1 <= lines.size <= 2
 
 pub type Problem = blank | not_a_syllable(Char)
 
@@ -63,7 +65,9 @@ pub fn Page.syllables(self) -> List<Syllable> {
 }
 
 pub fn Page.text(self) -> Text {
-  @lines.map(line => line_text(line)).join(if @breaks_in_a_word { "" } else { " " })
+  var text = @lines.map(line => line_text(line)).join(if @breaks_in_a_word { "" } else { " " })
+  if @mark is some(mark) { text.push_char(mark.symbol) }
+  text
 }
 
 fn line_text(line: Line) -> Text {
@@ -102,7 +106,15 @@ pub fn read_words(text: Str) -> List<Word> {
   words
 }
 
+// A mark has no say in where the phrase breaks.
 pub fn pages(text: Str) -> List<Page> {
+  (words, mark) = end_mark.split_off(text)
+  var made = unmarked_pages(words)
+  made[made.size - 1].mark = mark
+  made
+}
+
+fn unmarked_pages(text: Str) -> List<Page> {
   // The pages have each of the phrase's syllables once, in order.
   claim if succeeds { syllables_on(result) == syllables_of(read_words(text)) }
 

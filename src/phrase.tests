@@ -52,10 +52,12 @@ test "a caption has no space where a word is cut" {
   expect pages(text).map(page => page.text()).join("|") == captions
 }
 
-test "anything but syllables and spaces is refused" {
+test "anything but syllables, spaces and a mark at the end is refused" {
   expect pages("") fails Problem.blank
   expect pages("  ") fails Problem.blank
-  expect pages("안녕!") fails Problem.not_a_syllable('!')
+  expect pages("안녕,") fails Problem.not_a_syllable(',')
+  expect pages("안녕 !") fails Problem.not_a_syllable('!')
+  expect pages("안녕?!") fails Problem.not_a_syllable('?')
   expect pages("ㅋㅋ") fails Problem.not_a_syllable('ㅋ')
 }
 
@@ -156,5 +158,20 @@ test "however a phrase is spaced, its lines break where they can be largest" {
       // In a tie, the first line is the longer.
       expect chosen < other or (chosen == other and cut <= first.size)
     }
+  }
+}
+
+test "a mark may follow a syllable that's spelled as separate letters" {
+  expect pages(unicode.nfd("물?")) == pages("물?")
+}
+
+test "however a phrase is spaced, a mark ends its last part and changes nothing else" {
+  (mark, after) = each((EndMark.exclamation, ""), (:question, "  "), (:full_stop, "\u{3000}"))
+  for text in spacings(each(1..=12)) {
+    (plain, marked) = (pages(text), pages("{text}{mark.symbol}{after}"))
+    last = plain.size - 1
+    expect plain.all(page => page.mark is none)
+    expect marked == plain[..last] + [Page { ..plain[last], mark }]
+    expect marked[last].text() == "{plain[last].text()}{mark.symbol}"
   }
 }
