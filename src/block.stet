@@ -3,6 +3,7 @@
 // Letters are stacked in up to three bands: the initial consonant, a flat vowel and the final
 // consonant. An upright vowel stands to the right of the first two. Lengths are percentages of the
 // block's side, except where they're counted in levels. A level is the distance between two bars.
+import ./end_mark { EndMark }
 import ./geometry { Point, Rect }
 import ./hangul { Consonant, FlatVowel, Letter, Syllable }
 import ./pixels
@@ -18,6 +19,9 @@ data Bands { initial: Band, flat: Band, final: Band, level: F64 }
 data Band { top: F64, bottom: F64 }
 
 const usual_radius = 4.8
+
+// In the stone's cells. A smaller dot could be taken for a speck on a terminal of 80 by 24.
+const least_dot_radius = 1.8
 
 // The letter that each stroke belongs to, if these letters are written one after another.
 spec fn stroke_by_stroke(letters: [Letter]) -> [Letter] {
@@ -45,6 +49,19 @@ pub fn strokes(syllable: Syllable, square: Rect) -> List<Stroke> {
 
   pixels.fit(edit written, square.width())
   written
+}
+
+// Returns the strokes of a phrase's mark. `slot` is as tall as a syllable's square, but narrower.
+pub fn mark_strokes(mark: EndMark, slot: Rect) -> List<Stroke> {
+  claim result.map(stroke => stroke.letter) == stroke_by_stroke([:mark(mark)])
+
+  room = Rect { left: 14.0, top: 8.0, right: 86.0, bottom: 92.0 }
+  shapes.of_letter(:mark(mark), is_beside_vowel: false).map(shape => {
+    path = shape.path.map(point => slot.place(room.place(point)))
+    usual = usual_radius * slot.height() / 100.0
+    radius = if shape.is_dot { max(1.2 * usual, least_dot_radius) } else { usual }
+    Stroke { letter: :mark(mark), path, radius, is_sweep: shape.is_sweep }
+  })
 }
 
 // In ㅝ and ㅞ, the short bar drops below the bar of ㅜ.

@@ -2,6 +2,7 @@
 //
 // A syllable has an initial consonant, a medial vowel and perhaps a final consonant. Each of those
 // is one letter or two, as ㄲ is ㄱ twice and ㅘ is ㅗ and then ㅏ.
+import ./end_mark { EndMark }
 
 pub table Consonant | symbol: Char {
   giyeok            | 'ㄱ'
@@ -42,13 +43,15 @@ pub table UprightVowel | symbol: Char {
   i                    | 'ㅣ'
 }
 
-pub type Letter = consonant(Consonant) | flat(FlatVowel) | upright(UprightVowel)
+// A phrase's mark is in no syllable, but is written and named as a letter is.
+pub type Letter = consonant(Consonant) | flat(FlatVowel) | upright(UprightVowel) | mark(EndMark)
 
 pub fn Letter.symbol(self) -> Char {
   match self {
     :consonant(consonant) => consonant.symbol
     :flat(vowel) => vowel.symbol
     :upright(vowel) => vowel.symbol
+    :mark(mark) => mark.symbol
   }
 }
 

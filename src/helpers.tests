@@ -1,6 +1,7 @@
 // What the tests of several modules share.
 import time { Date, TimeOfDay }
 import zone { LocalTime }
+import ./end_mark { EndMark }
 import ./geometry { Point }
 import ./hangul { Syllable }
 import ./layout { Layout }
@@ -10,6 +11,10 @@ import ./stone { Stone }
 pub fn local_time(moment: Str) -> LocalTime {
   date = Date.parse(moment[..10]) else panic("not a date")
   LocalTime { date, time: TimeOfDay.parse(moment[11..]) else panic("not a time") }
+}
+
+pub fn with_mark(text: Str, mark: EndMark?) -> Text {
+  if mark is some(one) { "{text.trim_end()}{one.symbol}" } else { text }
 }
 
 pub fn all_syllables() -> List<Syllable> {
@@ -42,7 +47,7 @@ pub fn are_in_reading_order(paths: [List<Point>]) -> Bool {
 // Whether every stroke can be followed from end to end on the stone. This goes by the strokes'
 // own paths, and not by the brush's marks or its reserve.
 pub fn is_legible(page: Layout, stone: Stone) -> Bool {
-  page.squares.flat_map(square => square.strokes()).all(stroke => {
+  page.strokes().all(stroke => {
     every index in 1..stroke.path.size {
       every tenth in 0..=10 {
         is_wet_near(stone, stroke.path[index - 1].toward(stroke.path[index], F64(tenth) / 10.0))

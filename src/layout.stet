@@ -1,5 +1,6 @@
 // Sets a page out on the stone, as large as it will go.
 import ./block { Stroke }
+import ./end_mark { EndMark }
 import ./geometry { Rect }
 import ./hangul { Syllable }
 import ./phrase { Page, space_width, syllable_width, syllables_of, words_in }
@@ -13,7 +14,10 @@ pub fn Half.other(self) -> Half {
 }
 
 pub data Square { syllable: Syllable, rect: Rect }
-pub data Layout { patch: Patch, squares: List<Square> }
+pub data Slot { mark: EndMark, rect: Rect }
+
+// `slot` is where the page's mark stands, if it has one.
+pub data Layout { patch: Patch, squares: List<Square>, slot: Slot? }
 
 // The most cells from one syllable to the next, and the part of that which is left bare on each
 // side.
@@ -23,14 +27,20 @@ const margin = 0.045
 // The fewest cells from one line to the next. Any closer, they'd run together on 80 by 24.
 const min_line_pitch = 30.0
 
+// In tenths of a syllable.
+const mark_width = 5
+
 spec fn syllables_in(squares: [Square]) -> [Syllable] { squares.map(square => square.syllable) }
 
 pub fn arrange(page: Page, half: Half) -> Layout {
   // Each of the page's syllables gets one square, in order.
   claim syllables_in(result.squares) == syllables_of(words_in(page.lines))
 
+  claim result.slot?.mark == page.mark
+
   (stone_width, stone_height) = (F64(stone.width), F64(stone.height))
-  widest = page.lines.map(line => phrase.width(line)).max() else panic("a page has a line")
+  widths = line_widths(page)
+  widest = widths.max() else panic("a page has a line")
   line_count = F64(page.lines.size)
   pitch = min(max_pitch, min(stone_width / in_syllables(widest), stone_height / line_count))
   line_pitch = max(pitch, min_line_pitch)
@@ -45,7 +55,7 @@ pub fn arrange(page: Page, half: Half) -> Layout {
   var squares = List<Square>()
   for row, line in page.lines {
     line_top = top + line_pitch * F64(row) + (line_pitch - pitch) / 2.0
-    var left = (stone_width - pitch * in_syllables(phrase.width(line))) / 2.0
+    var left = (stone_width - pitch * in_syllables(widths[row])) / 2.0
     for place, word in line {
       invariant syllables_in(squares) == syllables_of(words_in(page.lines[..row]) + line[..place])
 
@@ -63,7 +73,20 @@ pub fn arrange(page: Page, half: Half) -> Layout {
 
   left = (stone_width - pitch * in_syllables(widest)) / 2.0
   area = Rect { left, top, right: stone_width - left, bottom: top + height }
-  Layout { patch: cells_in(area), squares }
+  slot = page.mark.map(mark => slot_after(squares[squares.size - 1].rect, mark, pitch))
+  Layout { patch: cells_in(area), squares, slot }
+}
+
+fn line_widths(page: Page) -> List<Int> {
+  var widths = page.lines.map(line => phrase.width(line))
+  if page.mark is not none { widths[widths.size - 1] += mark_width }
+  widths
+}
+
+// It has the same margins as the last syllable's square.
+fn slot_after(last: Rect, mark: EndMark, pitch: F64) -> Slot {
+  (left, right) = (last.right + 2.0 * pitch * margin, last.right + pitch * in_syllables(mark_width))
+  Slot { mark, rect: Rect { ..last, left, right } }
 }
 
 fn in_syllables(width: Int) -> F64 { F64(width) / F64(syllable_width) }
@@ -86,3 +109,12 @@ fn cells_in(area: Rect) -> Patch {
 fn nearest(length: F64) -> Int { length.round().to_int() else panic("a layout is finite") }
 
 pub fn Square.strokes(self) -> List<Stroke> { block.strokes(@syllable, @rect) }
+
+pub fn Slot.strokes(self) -> List<Stroke> { block.mark_strokes(@mark, @rect) }
+
+// All of the page's strokes, in the order that they're written.
+pub fn Layout.strokes(self) -> List<Stroke> {
+  var strokes = @squares.flat_map(square => square.strokes())
+  if @slot is some(slot) { strokes += slot.strokes() }
+  strokes
+}

@@ -1,3 +1,5 @@
+import ./helpers { with_mark }
+
 fn layout_of(text: Str, half: Half = :upper) -> Layout { arrange(phrase.pages(text)[0], half) }
 
 test "a short phrase is large, and in the middle" {
@@ -16,14 +18,21 @@ test "syllables are square, in reading order and in the patch" (
   first: ShortWord,
   rest: List<ShortWord>,
   half: Half,
+  mark: EndMark?,
 ) {
   words = [first] + rest
   text = words.map(word => word.map(syllable => "{syllable.symbol()}").join("")).join(" ")
-  for page in phrase.pages(text) {
-    Layout { patch, squares } = arrange(page, half)
+  for page in phrase.pages(with_mark(text, mark)) {
+    Layout { patch, squares, .. } = arrange(page, half)
     expect squares.map(square => square.syllable) == page.syllables()
     is_crowded = page.lines.any(line => line.size > 2 and line.sum(word => word.size) == 5)
-    least_side = if is_crowded { 23.0 } else { 27.0 }
+    least_side = match (is_crowded, page.mark) {
+      (false, none) => 27.0
+      (true, none) => 23.0
+      (false, some(_)) => 25.0
+      (true, some(_)) => 21.5
+    }
+
     for index, square in squares {
       rect = square.rect
       expect rect.width() > least_side and rect.width().is_near(rect.height(), 0.001)
@@ -36,4 +45,30 @@ test "syllables are square, in reading order and in the patch" (
       }
     }
   }
+}
+
+test "a mark stands just to the right of the last syllable, on its line and in the patch" (
+  first: ShortWord,
+  rest: List<ShortWord>,
+  half: Half,
+  mark: EndMark,
+) {
+  words = [first] + rest
+  text = words.map(word => word.map(syllable => "{syllable.symbol()}").join("")).join(" ")
+  page = arrange(phrase.pages(with_mark(text, mark)).last() else panic("no page"), half)
+  last = page.squares[page.squares.size - 1].rect
+  for stroke in (page.slot else panic("no slot")).strokes() {
+    for point in stroke.path {
+      expect last.right < point.x - stroke.radius < last.right + last.width() / 2.0
+      expect point.x + stroke.radius < F64(page.patch.right)
+      expect last.top < point.y < last.bottom
+    }
+  }
+}
+
+test "a mark makes a page smaller only if its line wouldn't fit" {
+  (text, is_smaller) =
+    each(("물", false), ("좋아하십니까", false), ("고맙습니다 네", false), ("안녕하세요", true))
+  (plain, marked) = (layout_of(text).squares[0].rect, layout_of("{text}!").squares[0].rect)
+  expect marked.width().is_near(plain.width(), 0.001) == not is_smaller
 }

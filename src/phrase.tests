@@ -13,6 +13,7 @@ test broken {
   "고맙습니다만"                        => "고맙습/니다만"
   "나 보기가 역겨워 가실 때에는 말없이" => "나 보기가/역겨워 가실|때에는/말없이"
   "가나다라마바사아자차카"              => "가나다라/마바사아|자차카"
+  "아이들 좋아하십니까?"                => "아이들|좋아하/십니까"
   "\u{1112}\u{1161}\u{11AB}"            => "한"
 }
 

@@ -5,7 +5,8 @@ import ./block { Stroke }
 // The side of a pixel on that terminal.
 pub const pixel = 2.0
 
-// A syllable is smaller than this only on a page where five share a line with two or more spaces.
+// A syllable is smaller than this only on a page where five share a line with two or more spaces,
+// or with a mark.
 const small_side = 27.0
 
 // `side` is that of the syllable's square.

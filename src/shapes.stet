@@ -2,17 +2,18 @@
 //
 // A letter is drawn on a square from 0 to 100, which is later stretched to its place in a syllable.
 import math { tau }
+import ./end_mark { EndMark }
 import ./geometry { Point }
 import ./hangul { Consonant, FlatVowel, Letter, UprightVowel }
 
 // The brush follows `path` in straight lines. It eases off the stone toward the end of a sweep.
-pub data Shape { path: List<Point>, is_sweep: Bool = false }
+pub data Shape { path: List<Point>, is_sweep: Bool = false, is_dot: Bool = false }
 
 // How many strokes schools teach for a letter.
 pub spec fn stroke_count(letter: Letter) -> Int {
   match letter.symbol() {
-    'ㄱ' | 'ㄴ' | 'ㅇ' | 'ㅡ' | 'ㅣ' => 1
-    'ㄷ' | 'ㅅ' | 'ㅈ' | 'ㅋ' | 'ㅏ' | 'ㅓ' | 'ㅗ' | 'ㅜ' => 2
+    'ㄱ' | 'ㄴ' | 'ㅇ' | 'ㅡ' | 'ㅣ' | '.' => 1
+    'ㄷ' | 'ㅅ' | 'ㅈ' | 'ㅋ' | 'ㅏ' | 'ㅓ' | 'ㅗ' | 'ㅜ' | '!' | '?' => 2
     'ㅂ' | 'ㅍ' | 'ㅒ' | 'ㅖ' => 4
     else => 3
   }
@@ -28,6 +29,7 @@ pub fn of_letter(letter: Letter, is_beside_vowel: Bool) -> List<Shape> {
     :consonant(consonant) => of_consonant(consonant)
     :flat(vowel) => of_flat_vowel(vowel)
     :upright(vowel) => of_upright_vowel(vowel)
+    :mark(mark) => of_mark(mark)
   }
 }
 
@@ -74,6 +76,14 @@ fn of_upright_vowel(vowel: UprightVowel) -> List<Shape> {
   }
 }
 
+fn of_mark(mark: EndMark) -> List<Shape> {
+  match mark {
+    :exclamation => [post(30, 0, 60), dot(30)]
+    :question => [question_hook(), dot(50)]
+    :full_stop => [dot(30)]
+  }
+}
+
 fn point(at: (Int, Int)) -> Point { Point { x: F64(at.0), y: F64(at.1) } }
 
 fn line(corners: [(Int, Int)]) -> Shape { Shape { path: corners.map(point) } }
@@ -90,6 +100,19 @@ fn across_and_down(top: Int, bottom: Int) -> Shape { line([(0, top), (100, top),
 fn down_and_across(top: Int, bottom: Int) -> Shape { line([(0, top), (0, bottom), (100, bottom)]) }
 
 fn hook() -> Shape { sweep([(0, 0), (100, 0)], (92, 72), (0, 104)) }
+
+// Goes clockwise over the top, and comes back to end above the dot.
+fn question_hook() -> Shape {
+  over_the_top = List.filled_by(curve_segments + 1, index => {
+    angle = 0.65 * tau * F64(index) / F64(curve_segments)
+    Point { x: 50.0 - 50.0 * angle.cos(), y: 20.0 - 20.0 * angle.sin() }
+  })
+
+  Shape { path: over_the_top + [point((50, 48)), point((50, 60))] }
+}
+
+// A short dab at the foot.
+fn dot(x: Int) -> Shape { Shape { ..post(x, 97, 100), is_dot: true } }
 
 // The two strokes of ㅈ.
 fn roof_and_legs(top: Int) -> List<Shape> {

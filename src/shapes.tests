@@ -33,3 +33,16 @@ test "beside a vowel, ㄱ and ㅋ curve and keep their number of strokes" {
   expect of_letter(:consonant(:giyeok), true).map(shape => shape.is_sweep) == [true]
   expect of_letter(:consonant(:kieuk), true).map(shape => shape.is_sweep) == [true, false]
 }
+
+test "a mark ends with a dot, and any stroke before that ends above it" {
+  expect EndMark.all.map(mark => arrows(:mark(mark))).join(" ") == "!↓↓ ?↘↓ .↓"
+  for mark in EndMark.all {
+    strokes = of_letter(:mark(mark), false)
+    (earlier, dot) = (strokes[..strokes.size - 1], strokes[strokes.size - 1])
+    expect dot.is_dot and not earlier.any(shape => shape.is_dot)
+    for shape in earlier {
+      expect shape.path.last()?.x == dot.path[0].x
+      expect shape.path.all(point => point.y < dot.path[0].y)
+    }
+  }
+}

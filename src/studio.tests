@@ -55,6 +55,33 @@ test "the parts of a long phrase are written in turn, and the time doesn't make 
   for caption in ["행복해", "봄", "사랑해 고마워"] { expect next_caption(edit studio) == caption }
 }
 
+// Begins the next page, and returns its caption and the letters that its strokes belong to.
+fn next_written(edit studio: Studio) -> Text {
+  _ = begin_next(edit studio)
+  var letters =
+    (studio.writing else panic("it has begun")).strokes.map(one => "{one.letter.symbol()}")
+  letters.dedup()
+  "{studio.caption} {letters.join("")}"
+}
+
+test "a mark is written last, and only in its phrase's last part" {
+  text = "아이들 좋아하십니까?"
+  var studio = if each(true, false) { studio_with([text]) } else { studio_of(text) }
+  expect next_written(edit studio) == "아이들 ㅇㅏㅇㅣㄷㅡㄹ"
+  expect next_written(edit studio) == "좋아하십니까? ㅈㅗㅎㅇㅏㅎㅏㅅㅣㅂㄴㅣㄱㅏ?"
+  expect next_written(edit studio) == "아이들 ㅇㅏㅇㅣㄷㅡㄹ"
+}
+
+test "a mark isn't carried over to the next phrase, or to the time" {
+  var studio = studio_with(["물!", "불"])
+  for written in ["물! ㅁㅜㄹ!", "불 ㅂㅜㄹ", "물! ㅁㅜㄹ!"] {
+    expect next_written(edit studio) == written
+  }
+
+  studio.switch_text()
+  expect next_written(edit studio) == "열두 시 정각 ㅇㅕㄹㄷㅜㅅㅣㅈㅓㅇㄱㅏㄱ"
+}
+
 fn studio_of(file: Str) -> Studio { Studio.new(Turns.new(notice_file.parse(file).notices)) }
 
 test "notices are written in turn, and the time alone waits for a notice's last part" {

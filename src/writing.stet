@@ -104,19 +104,16 @@ spec fn water_for(steps: [List<Mark>], touch: Touch) -> Int {
   steps.sum(marks => marks.sum(mark => mark.drops(touch.depth())))
 }
 
-// Whether it has yet to write the strokes of each syllable of the page, in turn, and no others.
+// Whether it has yet to write the page's strokes, in turn, and no others.
 pub spec fn Writing.is_start_of(self, page: Layout) -> Bool {
-  identical(@strokes, page.squares.flat_map(square => square.strokes()))
-    and @patch == page.patch
-    and @finished == 0
-    and @step == 0
+  identical(@strokes, page.strokes()) and @patch == page.patch and @finished == 0 and @step == 0
 }
 
 pub fn Writing.new(page: Layout, rate: Rate) -> Writing {
   claim result.is_start_of(page)
   claim every stone: Stone { result.agrees_with(stone, 0) }
 
-  strokes = page.squares.flat_map(square => square.strokes())
+  strokes = page.strokes()
   lengths = strokes.map(stroke => trail.step_count(stroke))
   reserve = pacing.rush.reserve()
   if lengths.is_empty() or not pacing.can_finish(lengths, reserve) {

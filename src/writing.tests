@@ -1,6 +1,7 @@
+import ./end_mark { EndMark }
 import ./geometry
 import ./hangul
-import ./helpers { all_syllables, is_legible }
+import ./helpers { all_syllables, is_legible, with_mark }
 import ./phrase
 import ./weather { Weather }
 
@@ -90,6 +91,7 @@ type TenSyllables = List<hangul.Syllable> where 1 <= it.size <= 10
 test "any page is whole in any changing weather" (
   syllables: TenSyllables,
   has_space: [Bool; 10],
+  mark: EndMark?,
   first: Weather,
   later: List<Weather>,
 ) {
@@ -101,7 +103,7 @@ test "any page is whole in any changing weather" (
   }
 
   spells = [first] + later
-  for part in phrase.pages(text) {
+  for part in phrase.pages(with_mark(text, mark)) {
     page = layout.arrange(part, :upper)
     expect is_legible(page, write(page, tick => spells[tick / 60 % spells.size]).stone)
   }
@@ -125,8 +127,10 @@ test "the hardest pages of each length are whole in the fiercest weather" {
   // 아 and 그 have long strokes, and the first stroke of a page is the wettest.
   for first in [hardest[..], "아", "그"] {
     for space in ["", " "] {
-      page = layout_of(first + "{space}{hardest}".repeat(count - 1))
-      expect page.squares.size == count and is_legible(page, write(page, _ => fiercest).stone)
+      for mark in ["", "?"] {
+        page = layout_of(first + "{space}{hardest}".repeat(count - 1) + mark)
+        expect page.squares.size == count and is_legible(page, write(page, _ => fiercest).stone)
+      }
     }
   }
 }
@@ -147,7 +151,7 @@ test "one dip is enough for the wettest stroke of any syllable, at the least and
   expect most <= brush.capacity * 9 / 10
 }
 
-// test/every_page.stet relies on this, and tries only a rush.
+// test/page_check.stet relies on this, and tries only a rush.
 test "no touch wets a cell that a rush doesn't, or gives it a greater share" (
   syllable: hangul.Syllable,
   touch: Touch,
@@ -186,7 +190,8 @@ fn passes_near(stroke: Stroke, point: geometry.Point) -> Bool {
 }
 
 test "water reaches the stone one stroke at a time, in the order of the letters" {
-  var writing = Writing.new(layout_of("한 괘 닭"), fiercest_rate), slab = Stone.new()
+  (mark, its_strokes) = each(("", ""), ("!", "!!"), ("?", "??"), (".", "."))
+  var writing = Writing.new(layout_of("한 괘 닭{mark}"), fiercest_rate), slab = Stone.new()
   var wetted = List<Size>()
   while not writing.is_whole() {
     (before, current) = (copy slab, writing.finished)
@@ -201,7 +206,7 @@ test "water reaches the stone one stroke at a time, in the order of the letters"
     }
   }
 
-  expect wetted == List.filled_by(20, index => index)
+  expect wetted == List.filled_by(20 + its_strokes.size, index => index)
   expect wetted.map(index => "{writing.strokes[index].letter.symbol()}").join("")
-    == "ㅎㅎㅎㅏㅏㄴ" + "ㄱㅗㅗㅐㅐㅐ" + "ㄷㄷㅏㅏㄹㄹㄹㄱ"
+    == "ㅎㅎㅎㅏㅏㄴ" + "ㄱㅗㅗㅐㅐㅐ" + "ㄷㄷㅏㅏㄹㄹㄹㄱ" + its_strokes
 }
