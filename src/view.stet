@@ -1,5 +1,6 @@
 // What the screen shows, and what each key does.
 import colors { ColorSupport }
+import unicode
 import zone { LocalTime }
 import extra/term_ui as ui
 import extra/tui { Style }
@@ -13,6 +14,10 @@ import ./weather { Level, max_level }
 import ./writing { Writing }
 
 const gauge_width = 10
+
+// The widest caption that leaves room for the usual gaps on 80 columns. Only ten words of one
+// syllable and a mark are wider.
+const roomy_caption = 29
 
 pub type Scene {
   studio: Studio,
@@ -52,7 +57,8 @@ pub fn show(edit scene: Scene, now: LocalTime, palette: ColorSupport) {
   ui.canvas(
     (edit frame) => picture.draw(edit frame, scene.sight, scene.petals, studio.weather, palette)
   )
-  ui.row(gap: 2, padding: (1, 0), () => {
+  gap = if unicode.display_width(studio.caption) <= roomy_caption { 2 } else { 1 }
+  ui.row(gap: gap, padding: (1, 0), () => {
     ui.label(studio.caption, style: Style { bold: true })
     if studio.writing is some(writing) {
       ui.label(activity(writing))

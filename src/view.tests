@@ -1,8 +1,9 @@
 import io
 import ./block { Stroke }
-import ./geometry { Point }
+import ./end_mark { EndMark }
+import ./geometry { Point, Rect }
 import ./hangul { Final, Initial, Medial, Syllable }
-import ./helpers { local_time }
+import ./helpers { local_time, with_mark }
 import ./layout { Half }
 import ./notice_file { BadLine }
 import ./phrase { Page }
@@ -55,10 +56,19 @@ test "the brush dips, writes each letter in turn, and waits" {
   expect window.wait_for("물  waiting for the stone to dry").contains("▓")
 }
 
+test "the status line names a mark as it names a letter" {
+  mark = each("!", "?", ".")
+  var window = Window.new(["물{mark}"])
+  for letter in ["ㅁ", "ㅜ", "ㄹ", mark] { _ = window.wait_for("물{mark}  writing {letter}, ") }
+  expect window.wait_for("waiting").lines()[22] == " 물{mark}  waiting for the stone to dry"
+}
+
 test "on 80 columns the caption has the whole phrase, beside all that the brush is doing" {
   text =
     each("새해 복 많이 받으세요", "봄 비 눈 꽃 달 별 산 강 숲 길", "뷁 뷁 뷁 뷁 뷁 뷁 뷁 뷁 뷁 뷁")
-  var window = Window.new([text])
+  caption = text + each("", "?")
+  gap = if caption.char_count() == 20 { " " } else { "  " }
+  var window = Window.new([caption])
   level = each(0, max_level)
   window.scene.studio.weather = weather.Weather { sun: level, breeze: level }
   window.scene.tick(noon)
@@ -67,7 +77,7 @@ test "on 80 columns the caption has the whole phrase, beside all that the brush 
     (doing, held) = (activity(writing), gauge(writing.brush))
     if seen.add(doing) {
       status = window.text().lines()[22]
-      expect status.starts_with(" {text}  {doing} ")
+      expect status.starts_with(" {caption}{gap}{doing} ")
       expect status.contains(" brush {held}")
     }
 
@@ -637,5 +647,102 @@ test "on 160 by 46 ㅝ and ㅞ show on any page in any weather, and are plain on
   expect window.misshapen(:true_color, eo => eo.is_clear and eo.overhang > 0) == ""
   if window.pages[0].lines.all(line => line.sum(word => word.size) <= 3) {
     expect window.misshapen(:true_color, eo => eo.is_plain()) == ""
+  }
+}
+
+// The size of a dark shape in pixels, and its lowest row.
+data Blot { width: Int, height: Int, foot: Int }
+
+// The dark shapes to the right of a square, from the top down. Only what lies beyond a column of
+// lighter stone counts, so nothing does if it touches the syllable.
+fn blots_beside(pixels: [List<F64>], square: Rect) -> List<Blot> {
+  (edge, top) = pixel_at(pixels, Point { x: square.right, y: square.top })
+  bottom = pixel_at(pixels, Point { x: square.right, y: square.bottom + 1.0 }).1
+  rows = pixels[top..=min(bottom, pixels.size - 1)]
+  gap = edge + run_length(right => rows.any(row => (row.get(edge + right) else 0.0) > 0.3))
+  var blots = List<Blot>(), y = top
+  for run in rows.chunks_by(row => row[gap..].any(dark => dark > 0.3)) {
+    y += run.size
+    columns = List.filled_by(run[0].size - gap, right => run.any(row => row[gap + right] > 0.3))
+    first = columns.find(true) else continue
+    last = columns.find_last_where(is_marked => is_marked) else first
+    blots.push(Blot { width: last - first + 1, height: run.size, foot: y - 1 })
+  }
+
+  blots
+}
+
+// What a passerby would take the end of the page for. This doesn't look at the mark's own strokes.
+fn Window.mark_seen(edit self, palette: ColorSupport, half: Half = :upper) -> Text {
+  pixels = @pixels(palette)
+  square = (layout.arrange(@pages[0], half).squares.last() else panic("no squares")).rect
+  top = pixel_at(pixels, Point { x: square.right, y: square.top }).1
+  foot = pixel_at(pixels, Point { x: square.right, y: square.bottom }).1
+  side = foot - top
+  blots = blots_beside(pixels, square)
+  dot = blots.last() else return ""
+  is_dot = dot.width * dot.height >= 2 and 3 * max(dot.width, dot.height) <= side + 2
+  if not is_dot or (foot - dot.foot).abs() > 1 + side / 20 { return "{blots}" }
+  match blots {
+    [_] => "."
+    [tall, _] if 2 * tall.height >= side and tall.width <= dot.width + 1 => "!"
+    [tall, _] if 2 * tall.height >= side and tall.width >= 4 => "?"
+    else => "{blots}"
+  }
+}
+
+test "on 80 by 24 a mark is seen to the right of its phrase, on either half of the stone" {
+  (text, mark) =
+    each(("물", "!"), ("누구요", "?"), ("고맙다", "."), ("어서 오세요", "!"), ("불", ""))
+  var window = Window.new([text + mark])
+  for half in [Half.upper, :lower] {
+    window.write_page()
+    for palette in [ColorSupport.true_color, :ansi256, :no_color] {
+      expect window.mark_seen(palette, half) == mark
+    }
+  }
+}
+
+test "a mark is clear of the widest syllables and can be told, on a line of any width" {
+  set_time_limit(120s)
+  (mark, count, level) = (each("!", "?", "."), each(1..=5), each(0, max_level))
+  for spaces in 0..count {
+    for last in ["예", "야", "요"] {
+      var window =
+        Window.new(["가 ".repeat(spaces) + "가".repeat(count - spaces - 1) + last + mark])
+      window.scene.studio.weather = weather.Weather { sun: level, breeze: level }
+      window.write_page()
+      for palette in [ColorSupport.true_color, :no_color] {
+        expect window.mark_seen(palette) == mark
+      }
+    }
+  }
+}
+
+type SpacedPhrase = List<Spaced> where 1 <= it.size <= 10
+
+test "a mark can be told on any page, in any weather and colors, from 80 by 24 up" (
+  spaced: SpacedPhrase,
+  mark: EndMark,
+  first: weather.Weather,
+  later: List<weather.Weather>,
+  more_columns: Extra,
+  more_rows: Extra,
+) {
+  set_time_limit(120s)
+  text = spaced.map(one => "{one.syllable.symbol()}" + if one.has_space { " " } else { "" })
+  last_part = phrase.pages(with_mark(text.join(""), mark)).last() else panic("no page")
+  spells = [first] + later
+  var window = Window.new([last_part.text()])
+  window.write_page_in(ticks => spells[ticks / 60 % spells.size])
+  for size in [
+    (80, 24),
+    (80 + more_columns, 24 + more_rows),
+    (100 + more_columns, 30 + more_rows),
+  ] {
+    window.session.resize(size)
+    for palette in [ColorSupport.true_color, :ansi256, :no_color] {
+      expect window.mark_seen(palette) == "{mark.symbol}"
+    }
   }
 }
