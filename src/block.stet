@@ -19,9 +19,7 @@ data Bands { initial: Band, flat: Band, final: Band, level: F64 }
 data Band { top: F64, bottom: F64 }
 
 const usual_radius = 4.8
-
-// In the stone's cells. A smaller dot could be taken for a speck on a terminal of 80 by 24.
-const least_dot_radius = 1.8
+const dot_radius = 5.8
 
 // The letter that each stroke belongs to, if these letters are written one after another.
 spec fn stroke_by_stroke(letters: [Letter]) -> [Letter] {
@@ -55,12 +53,13 @@ pub fn strokes(syllable: Syllable, square: Rect) -> List<Stroke> {
 pub fn mark_strokes(mark: EndMark, slot: Rect) -> List<Stroke> {
   claim result.map(stroke => stroke.letter) == stroke_by_stroke([:mark(mark)])
 
-  room = Rect { left: 14.0, top: 8.0, right: 86.0, bottom: 92.0 }
+  room = Rect { left: 24.0, top: 6.0, right: 88.0, bottom: 93.0 }
   shapes.of_letter(:mark(mark), is_beside_vowel: false).map(shape => {
     path = shape.path.map(point => slot.place(room.place(point)))
-    usual = usual_radius * slot.height() / 100.0
-    radius = if shape.is_dot { max(1.2 * usual, least_dot_radius) } else { usual }
-    Stroke { letter: :mark(mark), path, radius, is_sweep: shape.is_sweep }
+    radius = (if shape.is_dot { dot_radius } else { usual_radius }) * slot.height() / 100.0
+    var stroke = Stroke { letter: :mark(mark), path, radius, is_sweep: shape.is_sweep }
+    if shape.is_dot { pixels.fit_dot(edit stroke) }
+    stroke
   })
 }
 

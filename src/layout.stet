@@ -28,7 +28,7 @@ const margin = 0.045
 const min_line_pitch = 30.0
 
 // In tenths of a syllable.
-const mark_width = 5
+const mark_width = 6
 
 spec fn syllables_in(squares: [Square]) -> [Syllable] { squares.map(square => square.syllable) }
 

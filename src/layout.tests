@@ -29,8 +29,8 @@ test "syllables are square, in reading order and in the patch" (
     least_side = match (is_crowded, page.mark) {
       (false, none) => 27.0
       (true, none) => 23.0
-      (false, some(_)) => 25.0
-      (true, some(_)) => 21.5
+      (false, some(_)) => 24.5
+      (true, some(_)) => 21.0
     }
 
     for index, square in squares {
@@ -57,9 +57,11 @@ test "a mark stands just to the right of the last syllable, on its line and in t
   text = words.map(word => word.map(syllable => "{syllable.symbol()}").join("")).join(" ")
   page = arrange(phrase.pages(with_mark(text, mark)).last() else panic("no page"), half)
   last = page.squares[page.squares.size - 1].rect
-  for stroke in (page.slot else panic("no slot")).strokes() {
+  strokes = (page.slot else panic("no slot")).strokes()
+  expect strokes[0].path[0].x < last.right + last.width() / 3.0
+  for stroke in strokes {
     for point in stroke.path {
-      expect last.right < point.x - stroke.radius < last.right + last.width() / 2.0
+      expect last.right < point.x - stroke.radius < last.right + 0.6 * last.width()
       expect point.x + stroke.radius < F64(page.patch.right)
       expect last.top < point.y < last.bottom
     }

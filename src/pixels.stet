@@ -1,5 +1,5 @@
-// Moves some of a syllable's strokes a little, so that they stay distinct on a terminal of 80
-// by 24. Lengths are in the stone's cells.
+// Moves some strokes a little, so that they stay distinct on a terminal of 80 by 24. Lengths are in
+// the stone's cells.
 import ./block { Stroke }
 
 // The side of a pixel on that terminal.
@@ -23,6 +23,17 @@ pub fn fit(edit strokes: List<Stroke>, side: F64) {
   if side < small_side {
     settle_on_rows(edit strokes)
     for edit stroke in strokes { settle_post(edit stroke) }
+  }
+}
+
+// Puts a mark's dot where four pixels meet, and has it fill them. With fewer it looks like a speck,
+// and with a part of a third row, like a comma.
+pub fn fit_dot(edit dot: Stroke) {
+  dot.radius = max(dot.radius, 0.85 * pixel)
+  top = dot.path[0].y
+  for edit point in dot.path {
+    point.x = edge_of_pixel(point.x)
+    point.y += edge_of_pixel(top) - top
   }
 }
 
@@ -78,3 +89,5 @@ fn settle_post(edit stroke: Stroke) {
 
 // A stroke through the middles of pixels is darkest, and leaves their neighbors lightest.
 fn middle_of_pixel(at: F64) -> F64 { pixel * ((at / pixel).floor() + 0.5) }
+
+fn edge_of_pixel(at: F64) -> F64 { pixel * (at / pixel).round() }

@@ -78,9 +78,9 @@ fn of_upright_vowel(vowel: UprightVowel) -> List<Shape> {
 
 fn of_mark(mark: EndMark) -> List<Shape> {
   match mark {
-    :exclamation => [post(30, 0, 60), dot(30)]
+    :exclamation => [post(10, 0, 58), dot(10)]
     :question => [question_hook(), dot(50)]
-    :full_stop => [dot(30)]
+    :full_stop => [dot(10)]
   }
 }
 
@@ -108,11 +108,11 @@ fn question_hook() -> Shape {
     Point { x: 50.0 - 50.0 * angle.cos(), y: 20.0 - 20.0 * angle.sin() }
   })
 
-  Shape { path: over_the_top + [point((50, 48)), point((50, 60))] }
+  Shape { path: over_the_top + [point((50, 46)), point((50, 58))] }
 }
 
 // A short dab at the foot.
-fn dot(x: Int) -> Shape { Shape { ..post(x, 97, 100), is_dot: true } }
+fn dot(x: Int) -> Shape { Shape { ..post(x, 99, 100), is_dot: true } }
 
 // The two strokes of ㅈ.
 fn roof_and_legs(top: Int) -> List<Shape> {

@@ -677,16 +677,19 @@ fn Window.mark_seen(edit self, palette: ColorSupport, half: Half = :upper) -> Te
   pixels = @pixels(palette)
   square = (layout.arrange(@pages[0], half).squares.last() else panic("no squares")).rect
   top = pixel_at(pixels, Point { x: square.right, y: square.top }).1
-  foot = pixel_at(pixels, Point { x: square.right, y: square.bottom }).1
+
+  // This is the row in which a final consonant ends.
+  foot = pixel_at(pixels, square.place(Point { x: 100.0, y: 94.0 })).1
   side = foot - top
   blots = blots_beside(pixels, square)
   dot = blots.last() else return ""
   is_dot = dot.width * dot.height >= 2 and 3 * max(dot.width, dot.height) <= side + 2
-  if not is_dot or (foot - dot.foot).abs() > 1 + side / 20 { return "{blots}" }
+  is_at_foot = dot.foot - dot.height <= foot <= dot.foot + 1
+  if not (is_dot and is_at_foot) { return "{blots}" }
   match blots {
     [_] => "."
-    [tall, _] if 2 * tall.height >= side and tall.width <= dot.width + 1 => "!"
-    [tall, _] if 2 * tall.height >= side and tall.width >= 4 => "?"
+    [tall, _] if 2 * tall.height >= side and 2 * tall.width < tall.height => "!"
+    [tall, _] if 2 * tall.height >= side and 2 * tall.width > tall.height and tall.width >= 4 => "?"
     else => "{blots}"
   }
 }
@@ -717,6 +720,31 @@ test "a mark is clear of the widest syllables and can be told, on a line of any 
       }
     }
   }
+}
+
+test "a hook is clear of its syllable under the most crowded line" {
+  var window = Window.new(["봄 비 눈 꽃 달 별 산 강 숲 {each("예", "야")}?"])
+  level = each(0, max_level)
+  window.scene.studio.weather = weather.Weather { sun: level, breeze: level }
+  window.write_page()
+  expect window.mark_seen(each(ColorSupport.true_color, :no_color)) == "?"
+}
+
+test "a dot is more than a speck under a heavy stroke" {
+  var window = Window.new(["믯켲 쑤무!"])
+  window.write_page_in(ticks => weather.Weather { sun: ticks / 60 % 2, breeze: 0 })
+  expect window.mark_seen(each(ColorSupport.true_color, :ansi256, :no_color)) == "!"
+}
+
+test "a heavy stroke above a light dot isn't a hook" {
+  var window = Window.new(["쀐 쵄!"], each((80, 24), (100, 30)))
+  spells: [(Level, Level); 3] = [(2, 0), (2, 2), (0, 0)]
+  window.write_page_in(ticks => {
+    (sun, breeze) = spells[ticks / 60 % 3]
+    weather.Weather { sun, breeze }
+  })
+
+  expect window.mark_seen(each(ColorSupport.true_color, :ansi256, :no_color)) == "!"
 }
 
 type SpacedPhrase = List<Spaced> where 1 <= it.size <= 10
