@@ -20,7 +20,7 @@ test sequence {
 
 // shapes.tests has each letter's order. This shows that fitting it into a syllable keeps that.
 test "in every syllable, small or large, a letter's strokes keep their order and direction" {
-  side = each(23.4, 27.4, 65.5)
+  side = each(21.4, 23.4, 27.4, 65.5)
   for syllable in all_syllables() {
     var left = strokes(syllable, Rect { left: 0.0, top: 0.0, right: side, bottom: side })
     for index, letter in syllable.letters() {

@@ -9,6 +9,9 @@ pub const pixel = 2.0
 // or with a mark.
 const small_side = 27.0
 
+// It's smaller than this only where five share a line with three or more spaces and a mark.
+const tiny_side = 23.0
+
 // `side` is that of the syllable's square.
 pub fn fit(edit strokes: List<Stroke>, side: F64) {
   // No stroke is added, dropped or given to another letter.
@@ -24,6 +27,8 @@ pub fn fit(edit strokes: List<Stroke>, side: F64) {
     settle_on_rows(edit strokes)
     for edit stroke in strokes { settle_post(edit stroke) }
   }
+
+  if side < tiny_side { settle_stems(edit strokes) }
 }
 
 // Puts a mark's dot where four pixels meet, and has it fill them. With fewer it looks like a speck,
@@ -84,6 +89,17 @@ fn would_join(upper: Bar, lower: Bar) -> Bool {
 fn settle_post(edit stroke: Stroke) {
   if stroke.letter is :flat(_) and stroke.path[0].x == stroke.path[1].x {
     for edit point in stroke.path { point.x = middle_of_pixel(point.x) }
+  }
+}
+
+// A wet stem that falls between two columns of pixels can fill the gap between its short bars.
+fn settle_stems(edit strokes: List<Stroke>) {
+  stems = strokes.filter(stroke => stroke.letter is :upright(_) and stroke.is_sweep)
+  for edit stroke in strokes {
+    if stroke.letter is not :upright(_) { continue }
+    for edit point in stroke.path {
+      if stems.any(stem => stem.path[0].x == point.x) { point.x = middle_of_pixel(point.x) }
+    }
   }
 }
 

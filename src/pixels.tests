@@ -3,7 +3,7 @@ import ./hangul { Final, Initial, Medial, Syllable }
 
 // From the smallest square that a page has to the largest, at any height among the pixels.
 fn squares() -> List<Rect> {
-  [23.4, 24.6, 26.0, 27.4, 29.1, 31.6, 40.0, 65.5].flat_map(side => {
+  [21.4, 22.4, 23.4, 24.6, 26.0, 27.4, 29.1, 31.6, 40.0, 65.5].flat_map(side => {
     [0.0, 0.5, 1.0, 1.5].map(top => Rect { left: 0.0, top, right: side, bottom: top + side })
   })
 }
@@ -30,7 +30,7 @@ test "two short strokes stay level, in order, on their stem and above the final 
 }
 
 test "no point of a small syllable moves by more than half a pixel, but for two short strokes" {
-  side = each(23.4, 24.6, 26.0)
+  side = each(21.4, 23.4, 24.6, 26.0)
   for initial in Initial.all {
     for medial in Medial.all {
       for final in Final.all {
@@ -42,7 +42,8 @@ test "no point of a small syllable moves by more than half a pixel, but for two 
           if medial is :ya | :yae | :yeo | :ye and is_short_bar(stroke) { continue }
           for at, point in stroke.path {
             usual = large[index].path[at]
-            sideways = if stroke.letter is :flat(_) { 1.001 } else { 0.001 }
+            is_settled = stroke.letter is :flat(_) or (stroke.letter is :upright(_) and side < 23.0)
+            sideways = if is_settled { 1.001 } else { 0.001 }
             expect (point.x - usual.x * side / 100.0).abs() < sideways
             expect (point.y - usual.y * side / 100.0).abs() < 1.001
           }

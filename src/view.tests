@@ -325,13 +325,13 @@ fn Window.expect_none_blurred(edit self, size: (Int, Int)) {
 
 test "every syllable with ㅑ or ㅕ shows two short strokes, on the most crowded line" {
   set_time_limit(120s)
-  final = each(Final.all)
+  (final, mark) = (each(Final.all), each("", "?"))
   syllables = [Medial.ya, :yeo].flat_map(medial => {
     Initial.all.map(initial => "{Syllable { initial, medial, final }.symbol()}")
   })
 
   for first in [0, 10, 20, syllables.size - 10] {
-    var window = Window.new([syllables[first..first + 10].join(" ")])
+    var window = Window.new([syllables[first..first + 10].join(" ") + mark])
     window.write_page()
 
     // From 100 by 30, the pixels cut across the stone's cells, and at first are hardly finer.
@@ -357,12 +357,13 @@ fn text_of(drawn: DrawnPhrase) -> Text {
 
 test "ㅑ and ㅕ show two short strokes on any page, in any steady weather, from 80 by 24 up" (
   drawn: DrawnPhrase,
+  mark: EndMark?,
   steady: weather.Weather,
   more_columns: Extra,
   more_rows: Extra,
 ) {
   set_time_limit(120s)
-  var window = Window.new([text_of(drawn)])
+  var window = Window.new([with_mark(text_of(drawn), mark)])
   window.scene.studio.weather = steady
   window.write_page()
   window.expect_none_blurred((80, 24))
@@ -371,6 +372,7 @@ test "ㅑ and ㅕ show two short strokes on any page, in any steady weather, fro
 
 test "ㅑ and ㅕ show two short strokes on any page, however the weather changes" (
   drawn: DrawnPhrase,
+  mark: EndMark?,
   first: weather.Weather,
   later: List<weather.Weather>,
   more_columns: Extra,
@@ -378,7 +380,7 @@ test "ㅑ and ㅕ show two short strokes on any page, however the weather change
 ) {
   set_time_limit(120s)
   spells = [first] + later
-  var window = Window.new([text_of(drawn)])
+  var window = Window.new([with_mark(text_of(drawn), mark)])
   window.write_page_in(ticks => spells[ticks / 60 % spells.size])
   window.expect_none_blurred((80, 24))
   window.expect_none_blurred((100 + more_columns, 30 + more_rows))
@@ -387,7 +389,7 @@ test "ㅑ and ㅕ show two short strokes on any page, however the weather change
 // A turn to fierce leaves the first strokes faint, and one to mild leaves them wide and wet.
 test "ㅑ and ㅕ show two short strokes if the weather turns from one extreme to the other" {
   set_time_limit(120s)
-  text = each("안녕하세요", "녕 뺣 곁 향 폈 뾟 뾟 뾟 뼗 얇")
+  text = each("안녕하세요", "녕 뺣 곁 향 폈 뾟 뾟 뾟 뼗 얇") + each("", "?")
   (from, to) = each((0, max_level), (max_level, 0))
   turn = each(1, 60, 120, 200, 300, 450, 600)
   var window = Window.new([text])
@@ -397,6 +399,14 @@ test "ㅑ and ㅕ show two short strokes if the weather turns from one extreme t
   })
 
   for size in [(80, 24), (100, 30)] { window.expect_none_blurred(size) }
+}
+
+test "ㅕ shows two short strokes beside a wet stem, on a line that a mark crowds further" {
+  (text, sun) = each(("셛뼏녅엲 엮뼞 셛 셥 뼉.", 4), ("녃냡먏햒 면뺯 댭 폆 엲?", 3))
+  spells = [weather.Weather { sun, breeze: 1 }, weather.Weather { sun: 0, breeze: 0 }]
+  var window = Window.new([text])
+  window.write_page_in(ticks => spells[ticks / 60 % 2])
+  window.expect_none_blurred((80, 24))
 }
 
 test "ㅒ and ㅖ show two short strokes as well" {
@@ -513,6 +523,7 @@ data Spaced { syllable: Syllable, has_space: Bool }
 
 test "every stroke of a whole page is on the screen, in any weather and colors, from 80 by 24 up" (
   spaced: [Spaced; 10],
+  mark: EndMark?,
   first: weather.Weather,
   later: List<weather.Weather>,
   more_columns: Extra,
@@ -521,7 +532,7 @@ test "every stroke of a whole page is on the screen, in any weather and colors, 
   set_time_limit(120s)
   text = spaced.map(one => "{one.syllable.symbol()}" + if one.has_space { " " } else { "" })
   spells = [first] + later
-  var window = Window.new([text.join("")])
+  var window = Window.new([with_mark(text.join(""), mark)])
   window.write_page_in(ticks => spells[ticks / 60 % spells.size])
   for size in [(80, 24), (100 + more_columns, 30 + more_rows)] {
     window.session.resize(size)
@@ -612,13 +623,13 @@ test "the ㅓ of 월 and 원 isn't a corner, and doesn't lie on the final conson
 
 test "on 160 by 46 every ㅝ and ㅞ is plain, on two lines of three" {
   set_time_limit(120s)
-  final = each(Final.all)
+  (final, mark) = (each(Final.all), each("", "?"))
   syllables = [Medial.weo, :we].flat_map(medial => {
     Initial.all.map(initial => "{Syllable { initial, medial, final }.symbol()}")
   })
 
   for six in syllables.chunks(6) {
-    var window = Window.new([(six + syllables)[..6].join(" ")], (160, 46))
+    var window = Window.new([(six + syllables)[..6].join(" ") + mark], (160, 46))
     window.write_page()
     for palette in [ColorSupport.true_color, :no_color] {
       expect window.misshapen(palette, eo => eo.is_plain()) == ""
@@ -631,6 +642,7 @@ type PhraseWithEo = List<WithEo> where 1 <= it.size <= 10
 
 test "on 160 by 46 ㅝ and ㅞ show on any page in any weather, and are plain on lines of three" (
   drawn: PhraseWithEo,
+  mark: EndMark?,
   first: weather.Weather,
   later: List<weather.Weather>,
 ) {
@@ -642,7 +654,7 @@ test "on 160 by 46 ㅝ and ㅞ show on any page in any weather, and are plain on
   }
 
   spells = [first] + later
-  var window = Window.new([text], (160, 46))
+  var window = Window.new([with_mark(text, mark)], (160, 46))
   window.write_page_in(ticks => spells[ticks / 60 % spells.size])
   expect window.misshapen(:true_color, eo => eo.is_clear and eo.overhang > 0) == ""
   if window.pages[0].lines.all(line => line.sum(word => word.size) <= 3) {
