@@ -9,6 +9,8 @@ const units = ["", "일", "이", "삼", "사", "오", "육", "칠", "팔", "구"
 
 // The hour is on one line, and the minutes are under it.
 pub fn page(now: TimeOfDay) -> Page {
+  claim result.mark is none
+
   minutes: Text = match now.minute {
     0 => "정각"
     30 => "반"

@@ -12,6 +12,13 @@ pub fn of_char(char: Char) -> EndMark? { EndMark.all.first_where(mark => mark.sy
 // Returns a phrase without its mark, and the mark. Only one that stands directly after the last
 // word counts, so any other stays in the text, to be refused there.
 pub fn split_off(text: Str) -> (Str, EndMark?) {
+  // Nothing is taken off but one mark and the spaces around the phrase.
+  claim match result.1 {
+    none => result.0 == text
+    some(mark) => unicode.trim(text).bytes == result.0.bytes + [u8(Int(mark.symbol))]
+      and ends_in_a_word(result.0)
+  }
+
   trimmed = unicode.trim(text)
   for mark in EndMark.all {
     before = trimmed.strip_suffix("{mark.symbol}") else continue

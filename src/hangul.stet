@@ -156,6 +156,8 @@ pub fn split(char: Char) -> Syllable? {
 
 // Returns the letters in the order that they're written.
 pub fn Syllable.letters(self) -> List<Letter> {
+  claim every letter in result { letter is not :mark(_) }
+
   var letters = @initial.letters.map(consonant => Letter.consonant(consonant))
   if @medial.flat is some(vowel) { letters.push(:flat(vowel)) }
   if @medial.upright is some(vowel) { letters.push(:upright(vowel)) }

@@ -114,6 +114,13 @@ pub fn Slot.strokes(self) -> List<Stroke> { block.mark_strokes(@mark, @rect) }
 
 // All of the page's strokes, in the order that they're written.
 pub fn Layout.strokes(self) -> List<Stroke> {
+  // The syllables' strokes come first, and then those of the mark, once.
+  spec of_syllables = @squares.flat_map(square => square.strokes())
+  claim match @slot {
+    none => identical(result, of_syllables)
+    some(slot) => identical(result, of_syllables + slot.strokes())
+  }
+
   var strokes = @squares.flat_map(square => square.strokes())
   if @slot is some(slot) { strokes += slot.strokes() }
   strokes

@@ -108,6 +108,28 @@ pub fn read_words(text: Str) -> List<Word> {
 
 // A mark has no say in where the phrase breaks.
 pub fn pages(text: Str) -> List<Page> {
+  spec bare = end_mark.split_off(text).0
+  spec ending = end_mark.split_off(text).1
+
+  // All that's claimed of a phrase without a mark holds with one.
+  claim succeeds == (read_words(bare) succeeds)
+  claim if succeeds { syllables_on(result) == syllables_of(read_words(bare)) }
+  claim if succeeds and can_break_in_two(read_words(bare)) { result.size == 1 }
+  claim if succeeds { keep_words_whole(result, read_words(bare)) }
+
+  // The parts are the same as without the mark.
+  claim if succeeds {
+    spec plain = unmarked_pages(bare)
+    result.size == plain.size
+      and every index, page in result { Page { ..page, mark: none } == plain[index] }
+  }
+
+  // The last part has the mark, and no other has any.
+  claim if succeeds { result.size > 0 and result[result.size - 1].mark == ending }
+  claim if succeeds {
+    every page in result[..result.size - 1] { page.mark is none }
+  }
+
   (words, mark) = end_mark.split_off(text)
   var made = unmarked_pages(words)
   made[made.size - 1].mark = mark
@@ -119,6 +141,9 @@ fn unmarked_pages(text: Str) -> List<Page> {
   claim if succeeds { syllables_on(result) == syllables_of(read_words(text)) }
 
   claim if read_words(text) succeeds { succeeds }
+  claim if succeeds {
+    every page in result { page.mark is none }
+  }
 
   // A phrase that fits on two lines is one page.
   claim if succeeds and can_break_in_two(read_words(text)) { result.size == 1 }
@@ -137,11 +162,13 @@ fn filled_pages(words: [Word]) -> List<Page> {
   claim syllables_on(result) == syllables_of(words)
   claim if can_break_in_two(words) { result.size <= 1 }
   claim keep_words_whole(result, words)
+  claim every page in result { page.mark is none }
 
   var made = List<Page>()
   for index, word in words {
     invariant syllables_on(made) == syllables_of(words[..index])
     invariant keep_words_whole(made, words)
+    invariant every page in made { page.mark is none }
     invariant every cut in 0..=words.size {
       if is_good_break(words, cut) { is_one_page(made, words[..cut].sum(one => one.size)) }
     }
@@ -176,6 +203,10 @@ fn filled_pages(words: [Word]) -> List<Page> {
 fn add(edit made: List<Page>, word: Word, follows_a_cut: Bool) {
   claim syllables_on(made) == syllables_on(old made) + word
   claim made.size <= (old made).size + 1
+  claim if (every page in old made { page.mark is none }) {
+    every page in made { page.mark is none }
+  }
+
   claim every end in 0..made.size { made[..end] == (old made)[..end] }
   claim every upper in 0..=5 {
     if is_one_page(old made, upper)
@@ -198,6 +229,8 @@ fn Page.followed_by(self, word: Word, follows_a_cut: Bool) -> Page? {
   claim if result is some(page) {
     syllables_of(words_in(page.lines)) == syllables_of(words_in(@lines)) + word
   }
+
+  claim if @mark is none { result?.mark is none }
 
   claim every upper in 0..=5 {
     if @breaks_no_sooner(upper)
@@ -273,6 +306,7 @@ fn pieces(word: Word) -> List<Word> {
 // same reason, it never moves a break that's in a word.
 fn balanced(page: Page) -> Page {
   claim words_in(result.lines) == words_in(page.lines)
+  claim if page.mark is none { result.mark is none }
 
   words = page.lines.flat_map(line => line)
   if width(words) <= max_lone_line_width { return Page { lines: [words] } }

@@ -37,7 +37,9 @@ fn all_layouts(mark: EndMark?) -> List<Layout> {
   lines = all_lines()
   pages = lines.map(only => Page { lines: [only] })
     + lines.flat_map(first => lines.map(second => Page { lines: [first, second] }))
-  pages.flat_map(page => Half.all.map(half => layout.arrange(Page { ..page, mark }, half)))
+  pages.flat_map(
+    page => Half.all.map(half => layout.arrange(Page { lines: copy page.lines, mark }, half))
+  )
 }
 
 fn all_syllables() -> List<Syllable> {
