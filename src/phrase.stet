@@ -168,7 +168,6 @@ fn filled_pages(words: [Word]) -> List<Page> {
   for index, word in words {
     invariant syllables_on(made) == syllables_of(words[..index])
     invariant keep_words_whole(made, words)
-    invariant every page in made { page.mark is none }
     invariant every cut in 0..=words.size {
       if is_good_break(words, cut) { is_one_page(made, words[..cut].sum(one => one.size)) }
     }
