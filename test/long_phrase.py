@@ -5,7 +5,7 @@ import fcntl, os, pty, select, struct, subprocess, termios, time
 
 ours, theirs = pty.openpty()
 fcntl.ioctl(theirs, termios.TIOCSWINSZ, struct.pack("HHHH", 60, 220, 0, 0))
-phrase = ("이 나 " * 16_000).encode()
+phrase = ("이 나 " * 16_000 + "요?").encode()
 child = subprocess.Popen(
     [os.environ["PROGRAM"], phrase],
     stdin=theirs, stdout=theirs, stderr=theirs, start_new_session=True,

@@ -21,6 +21,8 @@ def due_lines(text):
 
 assert due_lines("물\n" * 25_000) == [f"{number} 물" for number in range(1, 25_001)]
 assert due_lines("이 " * 25_000) == ["1 " + " / ".join([" ".join("이" * 10)] * 2500)]
+assert due_lines("물!\n" * 20_000) == [f"{number} 물!" for number in range(1, 20_001)]
+assert due_lines("이 " * 24_999 + "이?") == ["1 " + " / ".join([" ".join("이" * 10)] * 2500) + "?"]
 assert due_lines("월|물\n" * 12_499 + "토|이\n") == ["12500 이"]
 
 replace_with("이\n" * 25_000)
