@@ -45,6 +45,8 @@ None.
   Otherwise it takes two, broken where the wider is narrowest, and in a tie the first is the longer.
 - A mark doesn't move a line's break either. It's centered with its line, and if that line then
   wouldn't fit on the stone, the page is written a little smaller.
+- Beside a caption of ten words and a mark, the status line's gaps are one column and not two, so
+  that it fits on 80 columns.
 - In steady weather, the brush aims for a phrase to stay whole for 15 seconds. If the weather turns
   fierce as it writes, the phrase may be whole only for a moment.
 - The sun and the breeze each go from 0 to 4, and start at 2 and 1. The stone dries even at 0.
