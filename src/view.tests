@@ -210,6 +210,40 @@ fn Window.write_page_in(edit self, weather_at: fn(Int) -> weather.Weather) {
   }
 }
 
+// Writes the next page, and presses the keys when `key_tick` ticks of it have passed. Returns how
+// many it took, and the status line as each stroke after the keys was begun.
+fn Window.write_page_with(edit self, keys: Str, key_tick: Int) -> (Int, List<Text>) {
+  while @scene.studio.writing is none { @scene.tick(noon) }
+  var ticks = 0, statuses = List<Text>(), last_seen = -1
+  while @scene.studio.writing is some(writing) {
+    stroke = writing.finished
+    is_new = ticks >= key_tick and stroke != last_seen and activity(writing) != "dipping"
+    if ticks == key_tick { _ = @after_keys(keys) }
+    if is_new {
+      statuses.push(@text().lines()[22])
+      last_seen = stroke
+    }
+
+    @scene.tick(noon)
+    ticks += 1
+  }
+
+  (ticks, statuses)
+}
+
+test "turning up the sun halfway hurries the brush, which is slow if no key is pressed" {
+  (text, halfway, usual, least_gain) =
+    each(("물로 쓴 글씨", 11s, 21_880ms, 1s), ("어서 오세요!", 6s, 12_600ms, weather.tick))
+  var left_alone = Window.new([text]), sunny = Window.new([text])
+  (usual_ticks, usual_statuses) = left_alone.write_page_with("", 0)
+  expect weather.tick * usual_ticks == usual
+  expect usual_statuses.all(status => status.contains(", slow and "))
+
+  (ticks, statuses) = sunny.write_page_with("\x1b[A\x1b[A", halfway.ms() / weather.tick.ms())
+  expect statuses[1..].all(status => status.contains("writing") and not status.contains("slow"))
+  expect weather.tick * ticks <= usual - least_gain
+}
+
 test "after the keys turn the weather down to nothing, the clock goes on and the controls stay" {
   var window = Window.new([])
   _ = window.after_keys("\x1b[A\x1b[C".repeat(4))
