@@ -1,3 +1,5 @@
+import time { TimeOfDay }
+import ./clock
 import ./end_mark { EndMark }
 import ./geometry
 import ./hangul
@@ -88,6 +90,16 @@ test "ten syllables with spaces don't touch, and none is cut off" {
 
 type TenSyllables = List<hangul.Syllable> where 1 <= it.size <= 10
 
+fn layouts_of(syllables: TenSyllables, has_space: [Bool; 10], mark: EndMark?) -> List<Layout> {
+  var text = ""
+  for index, syllable in syllables {
+    text.push_char(syllable.symbol())
+    if has_space[index] { text.add(" ") }
+  }
+
+  phrase.pages(with_mark(text, mark)).map(part => layout.arrange(part, :upper))
+}
+
 test "any page is whole in any changing weather" (
   syllables: TenSyllables,
   has_space: [Bool; 10],
@@ -96,16 +108,55 @@ test "any page is whole in any changing weather" (
   later: List<Weather>,
 ) {
   set_time_limit(120s)
-  var text = ""
-  for index, syllable in syllables {
-    text.push_char(syllable.symbol())
-    if has_space[index] { text.add(" ") }
+  spells = [first] + later
+  for page in layouts_of(syllables, has_space, mark) {
+    expect is_legible(page, write(page, tick => spells[tick / 60 % spells.size]).stone)
+  }
+}
+
+// The stroke that the brush is on during a tick, and its pace.
+data Beat { stroke: Size, pace: pacing.Pace }
+
+// Has one for each tick that the page takes. The brush never looks at the stone, so it isn't dried.
+fn beats(page: Layout, weather_at: fn(Int) -> Weather) -> List<Beat> {
+  var writing = Writing.new(page, weather_at(0).rate()), slab = Stone.new(), seen = List<Beat>()
+  while writing.plan is some(plan) {
+    now = weather_at(seen.size)
+    seen.push(Beat { stroke: writing.finished, pace: plan.touch.pace })
+    writing.tick(edit slab, now.rate())
   }
 
-  spells = [first] + later
-  for part in phrase.pages(with_mark(text, mark)) {
-    page = layout.arrange(part, :upper)
-    expect is_legible(page, write(page, tick => spells[tick / 60 % spells.size]).stone)
+  seen
+}
+
+// `usual_ticks` is how long the page takes in the starting weather.
+fn expect_hurried_by_the_sun(page: Layout, usual_ticks: Int) {
+  halfway = usual_ticks / 2
+  sunny = beats(page, tick => Weather { sun: if tick < halfway { 2 } else { 4 } })
+  expect sunny.all(beat => beat.stroke <= sunny[halfway].stroke or beat.pace is not :slow)
+  expect sunny.size < usual_ticks
+}
+
+test "every time is written slowly, and hurried if the sun is turned up halfway" {
+  set_time_limit(120s)
+  hour = each(0..12)
+  for minute in 0..60 {
+    page = layout.arrange(clock.page(TimeOfDay { hour, minute, second: 0, ms: 0 }), :upper)
+    usual = beats(page, _ => Weather {})
+    expect usual.all(beat => beat.pace is :slow)
+    expect_hurried_by_the_sun(page, usual.size)
+  }
+}
+
+test "any page that takes ten seconds or more is hurried if the sun is turned up halfway" (
+  syllables: TenSyllables,
+  has_space: [Bool; 10],
+  mark: EndMark?,
+) {
+  set_time_limit(120s)
+  for page in layouts_of(syllables, has_space, mark) {
+    usual_ticks = beats(page, _ => Weather {}).size
+    if weather.tick * usual_ticks >= 10s { expect_hurried_by_the_sun(page, usual_ticks) }
   }
 }
 
