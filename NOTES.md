@@ -29,6 +29,8 @@ None.
 14. A phrase has the same parts with a mark as without it. One without a mark leaves no room for one.
 15. A mark stands just to the right of the last syllable, on its line and clear of it. From 80 by 24
     up, the three marks can be told apart.
+16. If the sun goes from 2 to 4 halfway through the time, or a page that takes ten seconds or more,
+    the pace is faster than slow within two strokes and to the end, and the page is whole sooner.
 
 ## Other rules
 - The time is the one at which the brush begins, on a 12-hour clock with no word for morning or
@@ -49,6 +51,8 @@ None.
   that it fits on 80 columns.
 - In steady weather, the brush aims for a phrase to stay whole for 15 seconds. If the weather turns
   fierce as it writes, the phrase may be whole only for a moment.
+- The brush is never slow while the sun is above 2 and higher than it was earlier in the page. A
+  page that begins in strong sun, or a rise in the breeze, hurries it only if the water calls for it.
 - The sun and the breeze each go from 0 to 4, and start at 2 and 1. The stone dries even at 0.
 - While the brush writes, and for 20 seconds afterward, only the weather dries the stone. If that
   wouldn't dry it by 55 seconds, the whole stone then fades in the same way but faster, thin edges

@@ -4,7 +4,7 @@
 // stay legible. It suits itself to the weather of the moment, but always keeps enough in reserve to
 // rush through the rest if the weather should turn as fierce as it can.
 import ./trail { Length }
-import ./weather { Rate, fiercest_rate }
+import ./weather { Level, Rate, Weather, fiercest_rate }
 
 // From the slowest to the fastest. `speed` is in steps a tick, and `lift_ticks` is how long it
 // takes to get to the next stroke.
@@ -83,9 +83,15 @@ fn Pace.safe_reserve(self, lengths: [Length]) -> Int {
   fiercest_rate * (@most_ticks(lengths[0]) + rush_ticks(lengths[1..]))
 }
 
+// A passerby who turns up the sun sees the brush hurry, even if it has water enough to go slowly.
+// `lowest_sun` is the lowest that it has been during the page.
+pub fn is_urged_by(sun: Level, lowest_sun: Level) -> Bool { sun > max(lowest_sun, Weather {}.sun) }
+
 // Chooses the touch for the first of the strokes that are left.
-pub fn choose(lengths: [Length], reserve: Int, rate: Rate) -> Touch {
+pub fn choose(lengths: [Length], reserve: Int, rate: Rate, is_urged: Bool = false) -> Touch {
   require not lengths.is_empty()
+
+  claim if is_urged { result.pace is not :slow }
 
   // The brush is large enough for any stroke up to this depth.
   claim result.depth() <= rush.depth()
@@ -97,6 +103,7 @@ pub fn choose(lengths: [Length], reserve: Int, rate: Rate) -> Touch {
   }
 
   for pace in Pace.all {
+    if is_urged and pace is :slow { continue }
     (ticks, safe) = (pace.likely_ticks(lengths), pace.safe_reserve(lengths))
     is_too_slow = min(reserve, ample_reserve) < rate * (ticks + least_viewing_ticks)
     if reserve < safe or (is_too_slow and pace is not :rushing) { continue }

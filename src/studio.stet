@@ -105,7 +105,7 @@ pub fn Studio.tick(edit self, now: LocalTime) {
   claim Stone.dry.calls.size >= 1
   claim if old @writing is not none or old @waited < 500 { Stone.dry.calls.size == 1 }
   claim before Stone.dry(_, sky) { sky == old @weather }
-  claim before Writing.tick(_, _, rate) { rate == (old @weather).rate() }
+  claim before Writing.tick(_, _, sky) { sky == old @weather }
 
   if @waited < undisturbed_ticks {
     @stone.dry(@weather)
@@ -114,7 +114,7 @@ pub fn Studio.tick(edit self, now: LocalTime) {
   }
 
   if edit @writing is some(writing) {
-    writing.tick(edit @stone, @weather.rate())
+    writing.tick(edit @stone, @weather)
     if writing.is_whole() { @writing = none }
     return
   }
@@ -128,7 +128,7 @@ pub fn Studio.tick(edit self, now: LocalTime) {
   }
 
   @waited = 0
-  @writing = Writing.new(arranged, @weather.rate())
+  @writing = Writing.new(arranged, @weather)
   @caption = page.text()
   @half = @half.other()
   @turns = turns

@@ -5,7 +5,7 @@ import ./layout { Layout }
 import ./pacing { Touch }
 import ./stone { Column, Patch, Row, Stone }
 import ./trail { Length, Mark }
-import ./weather { Rate, fiercest_rate }
+import ./weather { Level, Weather, fiercest_rate }
 
 // Larger characters get a larger brush. It holds this many drops for each cell of a syllable,
 // which is enough for the longest stroke at its wettest.
@@ -26,6 +26,8 @@ pub type Writing {
   pub readonly step: Size = 0,
   // It's none once the page is whole.
   pub readonly plan: Plan?,
+  // The lowest that the sun has been since the page began.
+  lowest_sun: Level,
   // The number of steps in each stroke.
   lengths: List<Length>,
   // How much more the thinnest stroke can lose and stay legible.
@@ -109,8 +111,8 @@ pub spec fn Writing.is_start_of(self, page: Layout) -> Bool {
   identical(@strokes, page.strokes()) and @patch == page.patch and @finished == 0 and @step == 0
 }
 
-pub fn Writing.new(page: Layout, rate: Rate) -> Writing {
-  claim result.is_start_of(page)
+pub fn Writing.new(page: Layout, sky: Weather) -> Writing {
+  claim result.is_start_of(page) and result.lowest_sun == sky.sun
   claim every stone: Stone { result.agrees_with(stone, 0) }
 
   strokes = page.strokes()
@@ -123,13 +125,14 @@ pub fn Writing.new(page: Layout, rate: Rate) -> Writing {
   side = max(page.squares[0].rect.width(), least_side)
   capacity = (capacity_per_cell * side.powi(2)).to_int()
   brush = Brush.new(capacity else panic("a layout is finite"))
-  touch = pacing.choose(lengths, reserve, rate)
+  touch = pacing.choose(lengths, reserve, sky.rate())
   plan = plan_stroke(strokes[0], lengths[0], touch, page.patch, brush)
   Writing {
     patch: page.patch,
     strokes,
     brush,
     plan,
+    lowest_sun: sky.sun,
     lengths,
     reserve: min(reserve, touch.reserve()),
   }
@@ -149,8 +152,8 @@ fn plan_stroke(stroke: Stroke, length: Length, touch: Touch, patch: Patch, brush
 
 pub fn Writing.is_whole(self) -> Bool { @plan is none }
 
-// `rate` is how fast the stone is drying during this tick.
-pub fn Writing.tick(edit self, edit stone: Stone, rate: Rate) {
+// `sky` is the weather that's drying the stone during this tick.
+pub fn Writing.tick(edit self, edit stone: Stone, sky: Weather) {
   // The brush never lays down more water than it holds, and it loses all that it lays.
   claim stone.water() - (old stone).water() == max(old @brush.held - @brush.held, 0)
 
@@ -178,20 +181,29 @@ pub fn Writing.tick(edit self, edit stone: Stone, rate: Rate) {
     }
   }
 
-  // If the stone has lost no more than `rate`, the brush's count stays true of it.
-  claim if (old self).agrees_with(old stone, rate) and not (old self).is_whole() {
+  // If the stone has lost no more than the weather takes, the brush's count stays true of it.
+  claim if (old self).agrees_with(old stone, sky.rate()) and not (old self).is_whole() {
     @agrees_with(stone, 0)
   }
 
   // So the whole page is legible at the tick when it's finished.
-  claim if (old self).agrees_with(old stone, rate) and not (old self).is_whole() and @is_whole() {
+  claim if (old self).agrees_with(old stone, sky.rate())
+      and not (old self).is_whole()
+      and @is_whole() {
     (old self).is_all_legible_on(stone)
+  }
+
+  // While the sun is above 2, and higher than earlier in the page, no new stroke is a slow one.
+  claim @lowest_sun == min(old @lowest_sun, sky.sun)
+  claim if sky.sun > 2 and sky.sun > old @lowest_sun and @finished > old @finished {
+    if @plan is some(plan) { plan.touch.pace is not :slow }
   }
 
   claim identical(@strokes, old @strokes) and @patch == old @patch
 
+  @lowest_sun = min(@lowest_sun, sky.sun)
   edit plan = @plan else return
-  @reserve -= rate
+  @reserve -= sky.rate()
   if plan.dip_ticks > 0 {
     plan.dip_ticks -= 1
     @brush.soak(plan.dip_ticks)
@@ -211,7 +223,8 @@ pub fn Writing.tick(edit self, edit stone: Stone, rate: Rate) {
   @drawn = proof_only(@drawn + [plan])
   (@finished, @step, @plan) = (@finished + 1, 0, none)
   if @finished < @lengths.size {
-    touch = pacing.choose(@lengths[@finished..], @reserve, rate)
+    is_urged = pacing.is_urged_by(sky.sun, @lowest_sun)
+    touch = pacing.choose(@lengths[@finished..], @reserve, sky.rate(), is_urged)
     @reserve = min(@reserve, touch.reserve())
     @plan = plan_stroke(@strokes[@finished], @lengths[@finished], touch, @patch, @brush)
   }

@@ -17,7 +17,7 @@ data Outcome { stone: Stone, ticks: Int, dips: Int, touches: List<Touch> }
 
 // Writes the page, and checks the brush's rules from outside at every tick.
 fn write(page: Layout, weather_at: fn(Int) -> Weather) -> Outcome {
-  var writing = Writing.new(page, weather_at(0).rate())
+  var writing = Writing.new(page, weather_at(0))
   var outcome = Outcome { stone: Stone.new(), ticks: 0, dips: 0, touches: [] }
   var was_dipping = false
   while writing.plan is some(plan) {
@@ -28,7 +28,7 @@ fn write(page: Layout, weather_at: fn(Int) -> Weather) -> Outcome {
 
     now = weather_at(outcome.ticks)
     outcome.stone.dry(now)
-    writing.tick(edit outcome.stone, now.rate())
+    writing.tick(edit outcome.stone, now)
     outcome.ticks += 1
 
     is_dipping = writing.brush.held > held
@@ -56,11 +56,11 @@ test "a phrase is whole even if the weather turns as fierce as it can" {
 
 test "ten syllables with spaces are whole if the weather turns fierce after the first stroke" {
   page = layout_of("봄 비 눈 꽃 달 별 산 강 숲 길")
-  var writing = Writing.new(page, mildest.rate()), stone = Stone.new()
+  var writing = Writing.new(page, mildest), stone = Stone.new()
   while not writing.is_whole() {
     now = if writing.finished == 0 { mildest } else { fiercest }
     stone.dry(now)
-    writing.tick(edit stone, now.rate())
+    writing.tick(edit stone, now)
   }
 
   expect page.squares.size == 10 and is_legible(page, stone)
@@ -119,11 +119,11 @@ data Beat { stroke: Size, pace: pacing.Pace }
 
 // Has one for each tick that the page takes. The brush never looks at the stone, so it isn't dried.
 fn beats(page: Layout, weather_at: fn(Int) -> Weather) -> List<Beat> {
-  var writing = Writing.new(page, weather_at(0).rate()), slab = Stone.new(), seen = List<Beat>()
+  var writing = Writing.new(page, weather_at(0)), slab = Stone.new(), seen = List<Beat>()
   while writing.plan is some(plan) {
     now = weather_at(seen.size)
     seen.push(Beat { stroke: writing.finished, pace: plan.touch.pace })
-    writing.tick(edit slab, now.rate())
+    writing.tick(edit slab, now)
   }
 
   seen
@@ -146,6 +146,24 @@ test "every time is written slowly, and hurried if the sun is turned up halfway"
     expect usual.all(beat => beat.pace is :slow)
     expect_hurried_by_the_sun(page, usual.size)
   }
+}
+
+// The pace of the last stroke, if the sun changes to each of these levels in turn, four seconds
+// apart.
+fn last_pace(suns: [Level]) -> pacing.Pace {
+  seen =
+    beats(layout_of("물로 쓴 글씨"), tick => Weather { sun: suns[min(tick / 100, suns.size - 1)] })
+  seen[seen.size - 1].pace
+}
+
+test last_pace {
+  [2, 3]    => :steady
+  [4, 2, 4] => :steady
+  [2, 4, 3] => :steady
+  [2, 4, 2] => :slow
+  [0, 2]    => :slow
+  [4, 3]    => :slow
+  [4]       => :slow
 }
 
 test "any page that takes ten seconds or more is hurried if the sun is turned up halfway" (
@@ -189,7 +207,7 @@ test "the hardest pages of each length are whole in the fiercest weather" {
 test "one dip is enough for the wettest stroke of any syllable, at the least and greatest size" {
   set_time_limit(120s)
   page = layout_of(each("가 나 다 라 마 바 사 아 자 차", "가나 다라마", "가"))
-  brush = Writing.new(page, fiercest_rate).brush
+  brush = Writing.new(page, fiercest).brush
   var most = 0
   for syllable in all_syllables() {
     strokes = block.strokes(syllable, page.squares[0].rect)
@@ -242,11 +260,11 @@ fn passes_near(stroke: Stroke, point: geometry.Point) -> Bool {
 
 test "water reaches the stone one stroke at a time, in the order of the letters" {
   (mark, its_strokes) = each(("", ""), ("!", "!!"), ("?", "??"), (".", "."))
-  var writing = Writing.new(layout_of("한 괘 닭{mark}"), fiercest_rate), slab = Stone.new()
+  var writing = Writing.new(layout_of("한 괘 닭{mark}"), fiercest), slab = Stone.new()
   var wetted = List<Size>()
   while not writing.is_whole() {
     (before, current) = (copy slab, writing.finished)
-    writing.tick(edit slab, fiercest_rate)
+    writing.tick(edit slab, fiercest)
     for y in 0..stone.height {
       for x in 0..stone.width {
         if slab.at(x, y) == before.at(x, y) { continue }

@@ -13,7 +13,7 @@ import /src/pacing { rush }
 import /src/phrase { Line, Page }
 import /src/stone { Patch }
 import /src/trail { Length, Mark }
-import /src/weather
+import /src/weather { Weather }
 import /src/writing { Writing }
 
 // A square, with the smallest brush and the tightest edges of all the pages that have it.
@@ -52,7 +52,7 @@ fn all_syllables() -> List<Syllable> {
 fn spots_of(layouts: [Layout]) -> Map<Text, Spot> {
   var spots = Map<Text, Spot>()
   for page in layouts {
-    (patch, capacity) = (page.patch, Writing.new(page, weather.fiercest_rate).brush.capacity)
+    (patch, capacity) = (page.patch, Writing.new(page, Weather {}).brush.capacity)
     for square in page.squares {
       edit spot = spots.get_or_insert("{square.rect}", Spot { rect: square.rect, patch, capacity })
       spot.capacity = min(spot.capacity, capacity)
@@ -131,11 +131,7 @@ fn check_spot(spot: Spot, syllables: [Syllable]) -> List<Length> {
 // Checks every stroke of every mark on this page, and returns the lengths of the slowest mark's.
 fn check_slot(page: Layout) -> List<Length> {
   rect = page.slot?.rect else return []
-  spot = Spot {
-    rect,
-    patch: page.patch,
-    capacity: Writing.new(page, weather.fiercest_rate).brush.capacity,
-  }
+  spot = Spot { rect, patch: page.patch, capacity: Writing.new(page, Weather {}).brush.capacity }
 
   var slowest = List<Length>()
   for mark in EndMark.all {
