@@ -1,4 +1,4 @@
-// These tests run the whole program on a simulated machine, and change its file of notices.
+// These tests run the whole program on a simulated machine, press its keys and change its file.
 import extra/tui
 import server/scenarios { HostProcess, remove_file, start_command, write_file }
 import ./main
@@ -7,11 +7,15 @@ import ./main
 type Shop { process: HostProcess, pane: tui.Pane, bytes_seen: Size = 0 }
 
 // It has only three rows, so that there's less to draw.
-fn Shop.open(notices: Str) -> Shop {
-  write_file("notices.txt", notices)
-  process = start_command("--notices notices.txt", has_terminal: true)
+fn Shop.start(arguments: Str) -> Shop {
+  process = start_command(arguments, has_terminal: true)
   process.resize(80, 3)
   Shop { process, pane: tui.Pane.new(80, 3, 0) }
+}
+
+fn Shop.open(notices: Str) -> Shop {
+  write_file("notices.txt", notices)
+  Shop.start("--notices notices.txt")
 }
 
 // The last two lines of the screen.
@@ -107,6 +111,34 @@ test "a disk that hangs holds up neither the brush nor the q key" with scenarios
     shop.wait_until(5s, status => not status.contains("file"))
     scenarios.set_disk_fault(:stalled("notices.txt"))
     scenarios.wait(1s)
+    shop.close()
+  })
+}
+
+test "t waits for the last part of a phrase on the command line" with scenarios {
+  set_time_limit(120s)
+  scenarios.run(main.main, autostart: false, () => {
+    var shop = Shop.start("'아이들 좋아하십니까?' 물")
+    shop.expect_first("아이들")
+    shop.process.type_text("t")
+    shop.expect_captions(["좋아하십니까?", "아홉 시 일 분"])
+    shop.process.type_text("t")
+    shop.expect_captions(["물", "아이들"])
+    shop.close()
+  })
+}
+
+test "t and t again during a phrase bring no time" with scenarios {
+  set_time_limit(120s)
+  scenarios.run(main.main, autostart: false, () => {
+    var shop = Shop.start("'아이들 좋아하십니까?' 물")
+    shop.expect_first("아이들")
+    for offer in ["t phrase next", "t time next"] {
+      shop.process.type_text("t")
+      shop.wait_until(1s, status => status.contains(offer))
+    }
+
+    shop.expect_captions(["좋아하십니까?", "물"])
     shop.close()
   })
 }
