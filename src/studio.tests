@@ -400,3 +400,25 @@ test "whatever the file, the clock and the keys do, each page is the model's, dr
     }
   }
 }
+
+type Choices = List<Choice> where it.size <= 5
+
+test "however t is pressed, phrases on the command line take the turns that notices would" (
+  choices: Choices,
+  presses_t: List<Bool>,
+) {
+  board = choices
+    .filter(text => texts[text] != "time")
+    .map(text => Posted { text, from: 0, length: 0, is_only: false })
+  var turns = studio_with(board.map(one => texts[one.text])).turns, model = Model { board }
+  for is_pressed in presses_t {
+    if is_pressed {
+      turns.tells_time = not turns.tells_time
+      model.is_time_alone = not model.is_time_alone
+    }
+
+    (page, after) = turns.next(local_time("2027-01-09 00:00"))
+    expect page.text() == model.begin(0)
+    turns = after
+  }
+}
