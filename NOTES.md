@@ -21,7 +21,8 @@ None.
    plainly be seen once the phrase is whole. README.md gives the limits.
 10. A notice never begins unless it's due, and a due notice is never passed over in its turn. `--at`
     and the brush agree on what's due.
-11. A notice that has begun is finished, each part once and in order.
+11. A notice or a phrase that has begun is finished, each part once and in order, before anything
+    else, wherever it came from.
 12. Whatever the file of notices does, every page still begins on a dry patch, within a minute, and
     is whole before it dries.
 13. A phrase's mark (!, ? or a full stop) is written once, in its last part, after everything else in

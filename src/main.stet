@@ -12,9 +12,9 @@ import zone { Zone }
 import extra/term_ui as ui
 import ./ahead
 import ./end_mark
-import ./notice { Notice }
+import ./notice { Notice, Parts }
 import ./notice_file { Fault }
-import ./phrase { Page }
+import ./phrase
 import ./studio { Studio }
 import ./turns { Turns }
 import ./view { Scene }
@@ -122,19 +122,19 @@ fn print_due(notices: [Notice], moment: Str) -> u8 {
   0
 }
 
-fn write_phrases(phrases: [Text]) -> u8 {
-  var pages = List<Page>()
-  for text in phrases {
-    pages += phrase.pages(text) catch e { return io.report(2, "waterbrush: {explain(e)}") }
+fn write_phrases(texts: [Text]) -> u8 {
+  var phrases = List<Parts>()
+  for text in texts {
+    phrases.push(phrase.pages(text) catch e { return io.report(2, "waterbrush: {explain(e)}") })
   }
 
-  open_window(pages, () => none)
+  open_window(phrases, () => none)
 }
 
 // Returns the exit code. `in_force` gives the file of notices as it is by now, if there is one.
-fn open_window(pages: [Page], in_force: concurrent fn() -> InForce?) -> u8 {
+fn open_window(phrases: [Parts], in_force: concurrent fn() -> InForce?) -> u8 {
   local = zone.local(system.time_zone()) catch e { return io.report(2, "waterbrush: {e}") }
-  var scene = Scene.new(Studio.new(Turns.of_pages(pages)))
+  var scene = Scene.new(Studio.new(Turns.of_phrases(phrases)))
   ending = run_on_screen(edit scene, local, in_force) catch e {
     return io.report(1, "waterbrush: can't use the terminal: {e}")
   }

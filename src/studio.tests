@@ -8,7 +8,7 @@ import ./weather { Level }
 const noon = local_time("2027-01-09 12:00")
 
 fn studio_with(phrases: [Str]) -> Studio {
-  Studio.new(Turns.of_pages(phrases.flat_map(text => phrase.pages(text))))
+  Studio.new(Turns.of_phrases(phrases.map(text => phrase.pages(text))))
 }
 
 fn Studio.next_page(self) -> Page { @turns.next(noon).0 }
@@ -46,13 +46,13 @@ test "phrases are written in turn, and the time can come between them" {
   expect next_caption(edit studio) == "봄"
 }
 
-test "the parts of a long phrase are written in turn, and the time doesn't make it skip one" {
+test "the parts of a long phrase are written in turn, and the time waits for the last" {
   var studio = studio_with(["사랑해 고마워 행복해", "봄"])
   expect next_caption(edit studio) == "사랑해 고마워"
   studio.switch_text()
-  expect next_caption(edit studio) == "열두 시 정각"
+  for caption in ["행복해", "열두 시 정각"] { expect next_caption(edit studio) == caption }
   studio.switch_text()
-  for caption in ["행복해", "봄", "사랑해 고마워"] { expect next_caption(edit studio) == caption }
+  for caption in ["봄", "사랑해 고마워"] { expect next_caption(edit studio) == caption }
 }
 
 // Begins the next page, and returns its caption and the letters that its strokes belong to.
@@ -216,7 +216,7 @@ test "each part of any phrase is whole when the brush leaves it, in any changing
   set_time_limit(120s)
   parts = parts_of(spaced)
   spells = [first] + later
-  var studio = Studio.new(Turns.of_pages(parts))
+  var studio = Studio.new(Turns.of_phrases([parts]))
   for part in parts {
     expect is_whole_when_left(edit studio, part, ticks => spells[ticks / 60 % spells.size])
   }
@@ -262,7 +262,7 @@ test "whatever the weather is or has been, a page fades and the next begins with
   is_time_next: Bool,
 ) {
   set_time_limit(120s)
-  var studio = Studio.new(Turns.of_pages(parts_of(spaced)))
+  var studio = Studio.new(Turns.of_phrases([parts_of(spaced)]))
   expect is_whole_when_left(edit studio, studio.next_page(), ticks => if ticks < 150 {
     first
   } else {

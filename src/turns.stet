@@ -1,7 +1,7 @@
 // Decides which page the brush begins next.
 import zone { LocalTime }
 import ./clock
-import ./notice { Notice }
+import ./notice { Notice, Parts }
 import ./phrase { Page }
 
 // The lists are frozen because the screen's event loop copies this at every tick.
@@ -23,17 +23,17 @@ pub fn Turns.new(take notices: List<Notice>) -> Turns {
   Turns { notices: Frozen.of(notices) }
 }
 
-// For phrases on the command line. Each part counts as a notice, so the time can come between two.
-pub fn Turns.of_pages(pages: [Page]) -> Turns {
-  claim result.notices.size == pages.size and result.turn == 0
+// For phrases on the command line. Each is a notice that's always due.
+pub fn Turns.of_phrases(phrases: [Parts]) -> Turns {
+  claim result.notices.size == phrases.size and result.turn == 0
   claim result.parts_left.is_empty() and not result.tells_time
   claim every index, one in result.notices {
     every now: LocalTime {
-      one.is_due(result.notices, now) and one.parts(now) == [pages[index]]
+      one.is_due(result.notices, now) and one.parts(now) == phrases[index]
     }
   }
 
-  Turns.new(pages.map(page => Notice { content: :phrase([page]) }))
+  Turns.new(phrases.map(parts => Notice { content: :phrase(parts) }))
 }
 
 // Starts again from the top, once the notice that has begun is finished.

@@ -5,6 +5,7 @@ import ./geometry { Point, Rect }
 import ./hangul { Final, Initial, Medial, Syllable }
 import ./helpers { local_time, with_mark }
 import ./layout { Half }
+import ./notice
 import ./notice_file { BadLine }
 import ./phrase { Page }
 import ./stone
@@ -15,9 +16,14 @@ const noon = local_time("2027-01-09 12:00")
 type Window { pages: List<Page>, scene: Scene, session: ui.Session }
 
 fn Window.new(phrases: [Str], size: (Int, Int) = (80, 24)) -> Window {
-  pages = phrases.flat_map(text => phrase.pages(text))
-  scene = Scene.new(Studio.new(Turns.of_pages(pages)))
-  var window = Window { pages, scene, session: ui.Session.new(size) }
+  parts: List<notice.Parts> = phrases.map(text => phrase.pages(text))
+  scene = Scene.new(Studio.new(Turns.of_phrases(parts)))
+  var window = Window {
+    pages: parts.flat_map(pages => pages),
+    scene,
+    session: ui.Session.new(size),
+  }
+
   _ = window.text()
   window
 }
