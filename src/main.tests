@@ -173,3 +173,20 @@ test "a misplaced mark or other punctuation is refused, and the message says whe
 
   expect Log.lines[0].contains("one !, ? or . may stand directly after a phrase's last syllable")
 }
+
+test "--at finds the notices of a file whose lines end in carriage returns" {
+  (text, printed) = each(
+    ("# the window\r물!\r불\r", "2 물!\n3 불\n"),
+    ("물\r불\r", "1 물\n2 불\n"),
+    ("물\r\n\r불\n\r꽃", "1 물\n3 불\n5 꽃\n"),
+  )
+  give_notices(text)
+  Env.arguments += ["--at", "2027-01-09 10:00"]
+  expect main() == 0 and Stdout.out == printed.bytes
+}
+
+test "a bad line's number counts carriage returns" {
+  give_notices("# the window\r\r물 x\r")
+  Env.arguments += ["--at", "2027-01-09 10:00"]
+  expect_refusal("line 3 ")
+}

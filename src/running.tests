@@ -142,3 +142,19 @@ test "t and t again during a phrase bring no time" with scenarios {
     shop.close()
   })
 }
+
+test "saving the same lines with carriage returns keeps the turn" with scenarios {
+  set_time_limit(120s)
+  scenarios.run(main.main, autostart: false, () => {
+    var shop = Shop.open("봄\n꽃\n눈\n")
+    shop.expect_first("봄")
+    shop.expect_captions(["꽃"])
+    write_file("notices.txt", "봄\r꽃\r눈\r")
+    for caption in ["눈", "봄"] {
+      shop.expect_captions([caption])
+      expect not shop.status().contains("file")
+    }
+
+    shop.close()
+  })
+}
