@@ -57,6 +57,38 @@ test "a byte order mark, Windows line ends and the last line's end make no diffe
   expect parse("# 창\n\n월 | 물\ntime") == plain
 }
 
+table LineEnd     | text: Str {
+  line_feed       | "\n"
+  carriage_return | "\r"
+  both            | "\r\n"
+}
+
+table Line | text: Str {
+  blank    | ""
+  comment  | "# 창"
+  phrase   | "물"
+  bad      | "물 x"
+}
+
+test "each line end ends one line, however they're mixed" (drawn: List<(Line, LineEnd)>) {
+  var text = "", lines = List<Line>()
+  for (line, end) in drawn {
+    // A line feed that comes straight after a carriage return only completes that line's end.
+    if not (text.ends_with("\r") and line is :blank and end is :line_feed) { lines.push(line) }
+    text.add("{line.text}{end.text}")
+  }
+
+  if lines.find(:bad) is some(index) {
+    expect parse(text) fails BadLine { number: index + 1, fault: :bad_phrase(:not_a_syllable('x')) }
+    return
+  }
+
+  file = parse(text)
+  expect file.lines == lines.map(line => Text(line.text))
+  expect file.notices.size == lines.count(line => line is :phrase)
+  expect file.notices.all(one => lines[one.line_number - 1] is :phrase)
+}
+
 test "days and phrases may be spelled as separate letters" {
   expect parse(unicode.nfd("월금 | 물")).notices == parse("월금 | 물").notices
 }
