@@ -28,9 +28,10 @@ pub type Fault =
 // Fails with the first bad line.
 pub fn parse(bytes: [u8]) -> NoticeFile {
   var file = NoticeFile { lines: [], notices: [] }
-  for index, raw in (bytes.strip_prefix("\u{feff}") else bytes).split('\n').list() {
+  text = (bytes.strip_prefix("\u{feff}") else bytes).replace("\r\n", "\n").replace("\r", "\n")
+  for index, raw in text.split('\n').list() {
     number = index + 1
-    line = (raw.strip_suffix("\r") else raw).utf8() else fail BadLine { number, fault: :not_utf8 }
+    line = raw.utf8() else fail BadLine { number, fault: :not_utf8 }
     file.lines.push(line)
     if line.starts_with("#") or unicode.trim(line).is_empty() { continue }
     file.notices.push(parse_notice(line, number) catch fault { fail BadLine { number, fault } })

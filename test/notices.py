@@ -7,7 +7,7 @@ command = [os.environ["PROGRAM"], "--notices", "notices.txt"]
 
 
 def replace_with(text):
-    with open("new.txt", "w", encoding="utf-8") as file:
+    with open("new.txt", "w", encoding="utf-8", newline="") as file:
         file.write(text)
     os.rename("new.txt", "notices.txt")
 
@@ -20,6 +20,8 @@ def due_lines(text):
 
 
 assert due_lines("물\n" * 25_000) == [f"{number} 물" for number in range(1, 25_001)]
+assert due_lines("물\r" * 25_000) == [f"{number} 물" for number in range(1, 25_001)]
+assert due_lines("\r\n\r" * 33_332 + "물\r") == ["66665 물"]
 assert due_lines("이 " * 25_000) == ["1 " + " / ".join([" ".join("이" * 10)] * 2500)]
 assert due_lines("물!\n" * 20_000) == [f"{number} 물!" for number in range(1, 20_001)]
 assert due_lines("이 " * 24_999 + "이?") == ["1 " + " / ".join([" ".join("이" * 10)] * 2500) + "?"]
