@@ -3,7 +3,7 @@ import ./block { Stroke }
 import ./end_mark { EndMark }
 import ./geometry { Point, Rect }
 import ./hangul { Final, Initial, Medial, Syllable }
-import ./helpers { local_time, with_mark }
+import ./helpers { arrow, local_time, with_mark }
 import ./layout { Half }
 import ./notice
 import ./notice_file { BadLine }
@@ -519,6 +519,51 @@ test "without color, the ㅊ of 좇 has its top stroke, or it would read as ㅈ"
   top = strokes.first_where(stroke => stroke.letter is :consonant(:chieut)) else panic("no ㅊ")
   (x, y) = pixel_at(pixels, top.path[0].toward(top.path[1], 0.5))
   expect pixels[y][x] > 0.3
+}
+
+// Whether, along a row or a column of pixels, plainly lighter stone lies between two strokes that
+// cross it at `first` and `last`.
+fn is_parted(line: [F64], first: Int, last: Int) -> Bool {
+  any between in first + 1..last {
+    dark = line[between] + 0.3
+    line[first - 1..between].any(one => one > dark)
+      and line[between + 1..min(last + 2, line.size)].any(one => one > dark)
+  }
+}
+
+// Whether a letter's first two uprights are seen as two, for at least half of the way between
+// their ends.
+fn are_uprights_apart(pixels: [List<F64>], square: layout.Square, letter: hangul.Letter) -> Bool {
+  uprights = square.strokes().filter(one => one.letter == letter and arrow(one.path) == "↓")
+  (left, top) = pixel_at(pixels, uprights[0].path[0])
+  (right, bottom) = pixel_at(pixels, uprights[1].path[1])
+  rows = pixels[top + 1..bottom]
+  2 * rows.count(row => is_parted(row, left, right)) >= max(rows.size, 1)
+}
+
+// The syllables of the page that's on the screen in which the uprights of ㅔ, or of ㅍ beside an
+// upright vowel, run together.
+fn Window.clotted(edit self, palette: ColorSupport) -> Text {
+  pixels = @pixels(palette)
+  var found = ""
+  for square in layout.arrange(@pages[0], :upper).squares {
+    vowel = square.syllable.medial.upright else continue
+    if (vowel is :e and not are_uprights_apart(pixels, square, :upright(:e)))
+        or (square.syllable.initial is :p
+          and not are_uprights_apart(pixels, square, :consonant(:pieup))) {
+      found.push_char(square.syllable.symbol())
+    }
+  }
+
+  found
+}
+
+test "on 80 by 24 the uprights of ㅔ in 세 and 네, and of ㅍ in 피, are two" {
+  var window = Window.new([
+    each("사과는 세 개 참외는 네 개!", "사과는 네 개 참외는 세 개!", "따뜻한 커피 한 잔 더 어때?"),
+  ])
+  window.write_page()
+  expect window.clotted(each(ColorSupport.true_color, :no_color)) == ""
 }
 
 // Whether the pixel at a point, or one within a cell of it, is plainly darker than bare stone.
