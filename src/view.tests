@@ -566,6 +566,54 @@ test "on 80 by 24 the uprights of ㅔ in 세 and 네, and of ㅍ in 피, are two
   expect window.clotted(each(ColorSupport.true_color, :no_color)) == ""
 }
 
+test "on 80 by 24 every ㅔ, and every ㅍ beside an upright vowel, has two uprights on a full line" {
+  set_time_limit(120s)
+  (final, mark) = (each(Final.all), each("", "?"))
+  syllables = (
+    Initial.all.map(initial => Syllable { initial, medial: :e, final })
+      + Medial.all.map(medial => Syllable { initial: :p, medial, final })
+  ).map(syllable => "{syllable.symbol()}")
+
+  // The lines have from none to four spaces, so that the syllables come in each of the small sizes.
+  for page, ten in syllables.chunks(10).list() {
+    spaces = (Int(final) + page) % 5
+    lines = ten.chunks(5).map(five => five[..=spaces].join(" ") + five[spaces + 1..].join(""))
+    var window = Window.new([lines.join(" ") + mark])
+    window.write_page()
+    for palette in [ColorSupport.true_color, :no_color] { expect window.clotted(palette) == "" }
+  }
+}
+
+// A syllable with ㅔ, or else with ㅍ.
+data WithUprights { syllable: Syllable, is_e: Bool, has_space: Bool }
+type Fewer = Int where 0 <= it <= 9
+
+test "on 80 by 24 ㅔ and ㅍ have two uprights on any page, however the weather changes" (
+  drawn: [WithUprights; 10],
+  left_out: Fewer,
+  mark: EndMark?,
+  first: weather.Weather,
+  later: List<weather.Weather>,
+) {
+  set_time_limit(120s)
+  var text = ""
+  for WithUprights { syllable, is_e, has_space } in drawn[left_out..] {
+    made = if is_e {
+      Syllable { ..syllable, medial: :e }
+    } else {
+      Syllable { ..syllable, initial: :p }
+    }
+
+    text.push_char(made.symbol())
+    if has_space { text.add(" ") }
+  }
+
+  spells = [first] + later
+  var window = Window.new([with_mark(text, mark)])
+  window.write_page_in(ticks => spells[ticks / 60 % spells.size])
+  for palette in [ColorSupport.true_color, :no_color] { expect window.clotted(palette) == "" }
+}
+
 // Whether the pixel at a point, or one within a cell of it, is plainly darker than bare stone.
 fn is_dark_near(pixels: [List<F64>], point: Point) -> Bool {
   [(-1.0, -1.0), (1.0, -1.0), (0.0, 0.0), (-1.0, 1.0), (1.0, 1.0)].any(((right, down)) => {
