@@ -32,6 +32,8 @@ None.
     up, the three marks can be told apart.
 16. If the sun goes from 2 to 4 halfway through the time, or a page that takes ten seconds or more,
     the pace is faster than slow within two strokes and to the end, and the page is whole sooner.
+17. At 80 by 24, on any line, the two uprights of ㅔ after a single consonant, and of ㅍ beside an
+    upright vowel, are seen as two once the phrase is whole, with plainly lighter stone between them.
 
 ## Other rules
 - The time is the one at which the brush begins, on a 12-hour clock with no word for morning or

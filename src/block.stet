@@ -45,7 +45,7 @@ pub fn strokes(syllable: Syllable, square: Rect) -> List<Stroke> {
     }
   }
 
-  pixels.fit(edit written, square.width())
+  pixels.fit(edit written, syllable, square)
   written
 }
 

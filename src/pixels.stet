@@ -1,6 +1,8 @@
 // Moves some strokes a little, so that they stay distinct on a terminal of 80 by 24. Lengths are in
 // the stone's cells.
 import ./block { Stroke }
+import ./geometry { Rect }
+import ./hangul { Letter, Syllable }
 
 // The side of a pixel on that terminal.
 pub const pixel = 2.0
@@ -12,8 +14,11 @@ const small_side = 27.0
 // It's smaller than this only where five share a line with three or more spaces and a mark.
 const tiny_side = 23.0
 
-// `side` is that of the syllable's square.
-pub fn fit(edit strokes: List<Stroke>, side: F64) {
+// Strokes that are two pixels apart fill the one between them if they're any wider than this.
+const fine_radius = 0.5 * pixel
+
+// `strokes` are those that write the syllable in this square.
+pub fn fit(edit strokes: List<Stroke>, syllable: Syllable, square: Rect) {
   // No stroke is added, dropped or given to another letter.
   claim strokes.map(stroke => stroke.letter) == (old strokes).map(stroke => stroke.letter)
 
@@ -23,12 +28,17 @@ pub fn fit(edit strokes: List<Stroke>, side: F64) {
     }
   }
 
+  side = square.width()
   if side < small_side {
     settle_on_rows(edit strokes)
     for edit stroke in strokes { settle_post(edit stroke) }
   }
 
   if side < tiny_side { settle_stems(edit strokes) }
+  if syllable.medial.upright == :e { part_uprights(edit strokes, :upright(:e)) }
+  if syllable.initial is :p and syllable.medial.upright is not none {
+    open_pieup(edit strokes[..4])
+  }
 }
 
 // Puts a mark's dot where four pixels meet, and has it fill them. With fewer it looks like a speck,
@@ -99,6 +109,38 @@ fn settle_stems(edit strokes: List<Stroke>) {
     if stroke.letter is not :upright(_) { continue }
     for edit point in stroke.path {
       if stems.any(stem => stem.path[0].x == point.x) { point.x = middle_of_pixel(point.x) }
+    }
+  }
+}
+
+// Two uprights of a letter that are less than three pixels apart run together, unless each has a
+// column to itself. A bar that ends on one moves with it.
+fn part_uprights(edit strokes: [Stroke], letter: Letter) {
+  uprights = strokes.filter(stroke => stroke.letter == letter and is_upright(stroke))
+  (left, right) = (uprights[0].path[0].x, uprights[1].path[0].x)
+  if right - left >= 3.0 * pixel { return }
+  for edit stroke in strokes {
+    if stroke.letter != letter { continue }
+    if is_upright(stroke) { stroke.radius = min(stroke.radius, fine_radius) }
+    for edit point in stroke.path {
+      if point.x == left or point.x == right { point.x = middle_of_pixel(point.x) }
+    }
+  }
+}
+
+fn is_upright(stroke: Stroke) -> Bool { stroke.path[0].x == stroke.path[1].x }
+
+// The uprights of a squat ㅍ show only if its bars leave a whole row of pixels between them.
+fn open_pieup(edit strokes: [Stroke]) {
+  part_uprights(edit strokes, :consonant(:pieup))
+  (top, bottom) = (strokes[0].path[0].y, strokes[3].path[0].y)
+  if bottom - top >= 4.0 * pixel { return }
+  lower = middle_of_pixel(bottom)
+  upper = min(middle_of_pixel(top), lower - 2.0 * pixel)
+  for edit stroke in strokes {
+    stroke.radius = min(stroke.radius, fine_radius)
+    for edit point in stroke.path {
+      point.y = if point.y == top { upper } else { lower }
     }
   }
 }

@@ -42,7 +42,12 @@ test "no point of a small syllable moves by more than half a pixel, but for two 
           if medial is :ya | :yae | :yeo | :ye and is_short_bar(stroke) { continue }
           for at, point in stroke.path {
             usual = large[index].path[at]
-            is_settled = stroke.letter is :flat(_) or (stroke.letter is :upright(_) and side < 23.0)
+            is_settled = match stroke.letter {
+              :flat(_) | :upright(:e) => true
+              :upright(_) => side < 23.0
+              else => initial is :p and medial.upright is not none and 1 <= index <= 2
+            }
+
             sideways = if is_settled { 1.001 } else { 0.001 }
             expect (point.x - usual.x * side / 100.0).abs() < sideways
             expect (point.y - usual.y * side / 100.0).abs() < 1.001

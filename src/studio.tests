@@ -165,13 +165,19 @@ test "if the weather drops to nothing during the writing, the next still begins 
   expect studio.weather == mildest
 }
 
-// The drops were counted before anything but the weather dried the stone.
 test "20 seconds after such a writing is whole, it has lost only what the weather took" {
   (text, drops) =
-    each((none, 56_672_233), (some("새해 복 많이 받으세요"), 57_866_385), (some("물"), 60_489_039))
+    each((none, 56_672_233), (some("새해 복 많이 받으세요"), 58_420_450), (some("물"), 60_489_039))
   var studio = after_a_lull(text)
-  for _ in 0..20 * ticks_a_second { studio.tick(six_forty_one) }
-  expect cells_of(studio.stone).sum(cell => cell.water()) == drops
+  var by_weather = copy studio.stone
+  for _ in 0..20 * ticks_a_second {
+    studio.tick(six_forty_one)
+    by_weather.dry(mildest)
+  }
+
+  for slab in [studio.stone, by_weather] {
+    expect cells_of(slab).sum(cell => cell.water()) == drops
+  }
 }
 
 // Writes the next page, and returns whether all of it is legible at the tick when the brush leaves
