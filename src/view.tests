@@ -614,6 +614,33 @@ test "on 80 by 24 ㅔ and ㅍ have two uprights on any page, however the weather
   for palette in [ColorSupport.true_color, :no_color] { expect window.clotted(palette) == "" }
 }
 
+// Whether a final ㄹ shows three bars, for at least half of the way between its ends.
+fn has_three_bars(pixels: [List<F64>], square: layout.Square) -> Bool {
+  strokes = square.strokes().last_items(3)
+  (left, top) = pixel_at(pixels, strokes[0].path[0])
+  middle = pixel_at(pixels, strokes[1].path[0]).1
+  (right, bottom) = pixel_at(pixels, strokes[2].path[2])
+  columns = List.filled_by(right - left - 1, across => pixels.map(row => row[left + 1 + across]))
+  2 * columns.count(column => is_parted(column, top, middle) and is_parted(column, middle, bottom))
+    >= columns.size
+}
+
+fn Window.expect_three_bars_in_each_wol(edit self, half: Half = :upper) {
+  squares = layout.arrange(@pages[0], half).squares.filter(one => one.syllable.symbol() == '월')
+  for palette in [ColorSupport.true_color, :no_color] {
+    pixels = @pixels(palette)
+    expect squares.all(square => has_three_bars(pixels, square))
+  }
+}
+
+test "on 80 by 24 the ㄹ of 월 has three bars, or it would read as 웜" {
+  var window = Window.new([each("월요일은 쉽니다", "월요일은 쉽니다.", "삼월 휴무", "월요일")])
+  for half in [Half.upper, :lower] {
+    window.write_page()
+    window.expect_three_bars_in_each_wol(half)
+  }
+}
+
 // Whether the pixel at a point, or one within a cell of it, is plainly darker than bare stone.
 fn is_dark_near(pixels: [List<F64>], point: Point) -> Bool {
   [(-1.0, -1.0), (1.0, -1.0), (0.0, 0.0), (-1.0, 1.0), (1.0, 1.0)].any(((right, down)) => {
