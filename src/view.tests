@@ -641,6 +641,45 @@ test "on 80 by 24 the ㄹ of 월 has three bars, or it would read as 웜" {
   }
 }
 
+// Every line of up to four syllables with at most one space.
+const roomy_lines = [
+  "월", "월월", "월 월", "월월월", "월 월월", "월월 월", "월월월월", "월 월월월", "월월 월월",
+  "월월월 월",
+]
+
+fn has_roomy_lines(page: Page) -> Bool {
+  page.lines.all(line => line.size <= 2 and line.sum(word => word.size) <= 4)
+}
+
+test "on 80 by 24 월 has three bars in every place on lines of four syllables and a space" {
+  set_time_limit(120s)
+  (upper, mark) = (each(roomy_lines), each(none, some(EndMark.question)))
+  for lower in [""][..] + roomy_lines[..] {
+    var window = Window.new([with_mark("{upper} {lower}", mark)])
+    if not has_roomy_lines(window.pages[0]) { continue }
+    for half in Half.all[..if lower == "" { 2 } else { 1 }] {
+      window.write_page()
+      window.expect_three_bars_in_each_wol(half)
+    }
+  }
+}
+
+type RoomyLine = Int where 0 <= it < roomy_lines.size
+
+test "on 80 by 24 월 has three bars on such lines, however the weather changes" (
+  lines: [RoomyLine; 2],
+  mark: EndMark?,
+  first: weather.Weather,
+  later: List<weather.Weather>,
+) {
+  set_time_limit(120s)
+  var window = Window.new([with_mark(lines.map(line => roomy_lines[line]).join(" "), mark)])
+  if not has_roomy_lines(window.pages[0]) { return }
+  spells = [first] + later
+  window.write_page_in(ticks => spells[ticks / 60 % spells.size])
+  window.expect_three_bars_in_each_wol()
+}
+
 // Whether the pixel at a point, or one within a cell of it, is plainly darker than bare stone.
 fn is_dark_near(pixels: [List<F64>], point: Point) -> Bool {
   [(-1.0, -1.0), (1.0, -1.0), (0.0, 0.0), (-1.0, 1.0), (1.0, 1.0)].any(((right, down)) => {
