@@ -34,6 +34,8 @@ None.
     the pace is faster than slow within two strokes and to the end, and the page is whole sooner.
 17. At 80 by 24, on any line, the two uprights of ㅔ after a single consonant, and of ㅍ beside an
     upright vowel, are seen as two once the phrase is whole, with plainly lighter stone between them.
+18. At 80 by 24, the ㄹ of 월 shows three bars with lighter stone between them, wherever no line of the
+    page has more than four syllables or more than one space.
 
 ## Other rules
 - The time is the one at which the brush begins, on a 12-hour clock with no word for morning or

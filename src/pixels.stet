@@ -32,6 +32,9 @@ pub fn fit(edit strokes: List<Stroke>, syllable: Syllable, square: Rect) {
   if side < small_side {
     settle_on_rows(edit strokes)
     for edit stroke in strokes { settle_post(edit stroke) }
+  } else if syllable.medial is :weo | :we and syllable.final is :l {
+    first = strokes.size - 3
+    open_rieul(edit strokes[first..], square)
   }
 
   if side < tiny_side { settle_stems(edit strokes) }
@@ -141,6 +144,22 @@ fn open_pieup(edit strokes: [Stroke]) {
     stroke.radius = min(stroke.radius, fine_radius)
     for edit point in stroke.path {
       point.y = if point.y == top { upper } else { lower }
+    }
+  }
+}
+
+// Under ㅝ or ㅞ, the bars of ㄹ are so close that they have to be on every other row of pixels. It
+// moves down for that, and up only if the square ends too soon. One that's tall enough stays as it
+// is, and so does one that would have to grow into the vowel.
+fn open_rieul(edit strokes: [Stroke], square: Rect) {
+  (top, middle) = (strokes[0].path[0].y, strokes[1].path[0].y)
+  if not (1.6 * pixel <= middle - top < 2.5 * pixel) { return }
+  last_row = middle_of_pixel(min(top + 4.5 * pixel, square.bottom - 0.5 * pixel))
+  for edit stroke in strokes {
+    stroke.radius = min(stroke.radius, fine_radius)
+    for edit point in stroke.path {
+      rows_up = if point.y == top { 4.0 } else if point.y == middle { 2.0 } else { 0.0 }
+      point.y = last_row - rows_up * pixel
     }
   }
 }
