@@ -30,8 +30,9 @@ None.
 14. A phrase has the same parts with a mark as without it. One without a mark leaves no room for one.
 15. A mark stands just to the right of the last syllable, on its line and clear of it. From 80 by 24
     up, the three marks can be told apart.
-16. If the sun goes from 2 to 4 halfway through the time, or a page that takes ten seconds or more,
-    the pace is faster than slow within two strokes and to the end, and the page is whole sooner.
+16. From the starting weather, if the sun goes to 4 halfway through the time, or a page that takes ten
+    seconds or more, the pace is faster than slow within two strokes and to the end, and the page is
+    whole sooner.
 17. At 80 by 24, on any line, the two uprights of ㅔ after a single consonant, and of ㅍ beside an
     upright vowel, are seen as two once the phrase is whole, with plainly lighter stone between them.
 18. At 80 by 24, the ㄹ of 월 shows three bars with lighter stone between them, wherever no line of the
