@@ -148,18 +148,19 @@ fn open_pieup(edit strokes: [Stroke]) {
   }
 }
 
-// Under ㅝ or ㅞ, the bars of ㄹ are so close that they have to be on every other row of pixels. It
-// moves down for that, and up only if the square ends too soon. One that's tall enough stays as it
-// is, and so does one that would have to grow into the vowel.
+// Under ㅝ or ㅞ, the bars of ㄹ are so close that each needs a row of pixels to itself. It moves
+// down for that, and up only if the square ends too soon. One that's tall enough stays as it is,
+// and so does one that would have to grow into the vowel.
 fn open_rieul(edit strokes: [Stroke], square: Rect) {
   (top, middle) = (strokes[0].path[0].y, strokes[1].path[0].y)
-  if not (1.6 * pixel <= middle - top < 2.5 * pixel) { return }
-  last_row = middle_of_pixel(min(top + 4.5 * pixel, square.bottom - 0.5 * pixel))
+  if not (1.6 * pixel <= middle - top < 3.0 * pixel) { return }
+  apart = edge_of_pixel(middle - top)
+  last_row = middle_of_pixel(min(top + 2.0 * apart + pixel / 2.0, square.bottom - pixel / 2.0))
   for edit stroke in strokes {
-    stroke.radius = min(stroke.radius, fine_radius)
+    if apart == 2.0 * pixel { stroke.radius = min(stroke.radius, fine_radius) }
     for edit point in stroke.path {
-      rows_up = if point.y == top { 4.0 } else if point.y == middle { 2.0 } else { 0.0 }
-      point.y = last_row - rows_up * pixel
+      bars_below = if point.y == top { 2.0 } else if point.y == middle { 1.0 } else { 0.0 }
+      point.y = last_row - bars_below * apart
     }
   }
 }

@@ -664,6 +664,16 @@ test "on 80 by 24 월 has three bars in every place on lines of four syllables a
   }
 }
 
+test "on 80 by 24 a large 월 has three bars, though the weather swings between the extremes" {
+  var window = Window.new(["월월월"])
+  window.write_page_in(ticks => {
+    level = ticks / 19 % 2 * max_level
+    weather.Weather { sun: level, breeze: level }
+  })
+
+  window.expect_three_bars_in_each_wol()
+}
+
 type RoomyLine = Int where 0 <= it < roomy_lines.size
 
 test "on 80 by 24 월 has three bars on such lines, however the weather changes" (
