@@ -130,6 +130,11 @@ test "notices together with phrases are refused" {
   expect_refusal("together with phrases")
 }
 
+fn expect_printed_at(moment: Str, printed: Str) {
+  Env.arguments += ["--at", moment]
+  expect main() == 0 and Stdout.out == printed.bytes and Log.lines.is_empty()
+}
+
 test "--at prints what's due, and needs no terminal" {
   Terminal.attached = false
   (text, printed) = each(
@@ -137,8 +142,7 @@ test "--at prints what's due, and needs no terminal" {
     ("", "- 세 시 오 분\n"),
   )
   give_notices(text)
-  Env.arguments += ["--at", "2027-01-09 15:05"]
-  expect main() == 0 and Stdout.out == printed.bytes and Log.lines.is_empty()
+  expect_printed_at("2027-01-09 15:05", printed)
 }
 
 test "--at refuses a bad moment or a bad file" {
@@ -156,9 +160,10 @@ test "--at is refused without --notices" {
 
 test "--at prints a mark at the end of a notice's last part" {
   give_notices("물!\n토 | 누구요?\n우리들은 기다리겠습니다.\n봄 소식!  \n")
-  Env.arguments += ["--at", "2027-01-09 10:00"]
-  expect main() == 0
-  expect Stdout.out == "1 물!\n2 누구요?\n3 우리들은 / 기다리겠습니다.\n4 봄 소식!\n".bytes
+  expect_printed_at(
+    "2027-01-09 10:00",
+    "1 물!\n2 누구요?\n3 우리들은 / 기다리겠습니다.\n4 봄 소식!\n",
+  )
 }
 
 test "a misplaced mark or other punctuation is refused, and the message says where one may stand" {
@@ -181,12 +186,51 @@ test "--at finds the notices of a file whose lines end in carriage returns" {
     ("물\r\n\r불\n\r꽃", "1 물\n3 불\n5 꽃\n"),
   )
   give_notices(text)
-  Env.arguments += ["--at", "2027-01-09 10:00"]
-  expect main() == 0 and Stdout.out == printed.bytes
+  expect_printed_at("2027-01-09 10:00", printed)
 }
 
 test "a bad line's number counts carriage returns" {
   give_notices("# the window\r\r물 x\r")
   Env.arguments += ["--at", "2027-01-09 10:00"]
   expect_refusal("line 3 ")
+}
+
+test "of two files of notices the last counts, and the first needn't exist" {
+  if each(true, false) { Fs.files["a.txt"] = copy "봄\n".bytes }
+  Fs.files["b.txt"] = copy "# 창\n꽃\n".bytes
+  Env.arguments = ["--notices", "a.txt", "--notices", "b.txt"]
+  expect_printed_at("2027-01-09 10:00", "2 꽃\n")
+}
+
+test "--at doesn't look at the time zone, even one that's unknown or skips the moment" {
+  (time_zone, text, moment, printed) = each(
+    ("Nowhere/Special", "봄\n", "2027-01-09 10:00", "1 봄\n"),
+    ("America/New_York", "time\n", "2027-03-14 02:30", "1 두 시 반\n"),
+  )
+  Env.vars["TZ"] = time_zone
+  give_notices(text)
+  expect_printed_at(moment, printed)
+}
+
+test "--at shares a word of 21 syllables among three parts, and the last has its mark" {
+  give_notices("가나다라마바사아자차카타파하거너더러머버서!")
+  expect_printed_at("2027-01-09 10:00", "1 가나다라마바사아자 / 차카타파하거너더 / 러머버서!\n")
+}
+
+test "--at prints each notice with `only` while its own hours last, though they overlap" {
+  (time, printed) = each(
+    ("11:59", "1 봄\n"),
+    ("12:00", "2 열두 시 정각\n"),
+    ("12:30", "2 열두 시 반\n3 쉽니다.\n"),
+    ("13:00", "3 쉽니다.\n"),
+    ("14:00", "1 봄\n"),
+  )
+  give_notices("봄\n12:00-13:00 only | time\n토 12:30-14:00 only | 쉽니다.\n")
+  expect_printed_at("2027-01-09 {time}", printed)
+}
+
+test "the word time isn't a phrase, and an unknown option is refused by its name" {
+  (argument, message) = each(("time", "can't write t:"), ("--nope", "--nope"))
+  Env.arguments = [argument]
+  expect_refusal(message)
 }

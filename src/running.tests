@@ -158,3 +158,30 @@ test "saving the same lines with carriage returns keeps the turn" with scenarios
     shop.close()
   })
 }
+
+test "a save that stalls for three seconds starts the turns again, with no warning" with scenarios {
+  set_time_limit(120s)
+  scenarios.run(main.main, autostart: false, () => {
+    var shop = Shop.open("봄\n꽃\n눈\n")
+    shop.expect_first("봄")
+    shop.expect_captions(["꽃"])
+    write_file("notices.txt", "")
+    scenarios.wait(3s)
+    write_file("notices.txt", "봄\n꽃\n눈\n")
+    shop.wait_until(60s, status => status.starts_with(" 꽃  waiting"))
+    shop.expect_captions(["봄", "꽃"])
+
+    // Every warning begins with this word.
+    expect not shop.process.terminal_output().contains("file")
+    shop.close()
+  })
+}
+
+test "--help names the options, and doesn't take over the terminal" with scenarios {
+  scenarios.run(main.main, autostart: false, () => {
+    process = start_command("--help", has_terminal: true)
+    expect process.wait_for_exit(1s) == 0
+    help = process.terminal_output()
+    expect help.contains("--notices") and help.contains("--at") and not help.contains("\x1b")
+  })
+}

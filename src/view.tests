@@ -250,6 +250,14 @@ test "turning up the sun halfway hurries the brush, which is slow if no key is p
   expect weather.tick * ticks <= usual - least_gain
 }
 
+test "turning up the breeze halfway, and not the sun, leaves the brush slow" {
+  var window = Window.new(["물로 쓴 글씨"])
+  (ticks, statuses) = window.write_page_with("\x1b[C".repeat(3), 11s.ms() / weather.tick.ms())
+  expect window.text().contains("sun ●●○○   ←→ breeze ●●●●")
+  expect not statuses.is_empty() and statuses.all(status => status.contains(", slow and "))
+  expect weather.tick * ticks == 22_680ms
+}
+
 test "after the keys turn the weather down to nothing, the clock goes on and the controls stay" {
   var window = Window.new([])
   _ = window.after_keys("\x1b[A\x1b[C".repeat(4))

@@ -1,6 +1,6 @@
 #!/usr/bin/env python3
-# Gives the built program the largest files of notices, and then changes a real file under it in the
-# ways that a fake disk can't show.
+# Gives the built program the largest files of notices and a pipe, and then changes a real file under
+# it in the ways that a fake disk can't show.
 import fcntl, os, pty, select, struct, subprocess, termios, time
 
 command = [os.environ["PROGRAM"], "--notices", "notices.txt"]
@@ -26,6 +26,10 @@ assert due_lines("이 " * 25_000) == ["1 " + " / ".join([" ".join("이" * 10)] *
 assert due_lines("물!\n" * 20_000) == [f"{number} 물!" for number in range(1, 20_001)]
 assert due_lines("이 " * 24_999 + "이?") == ["1 " + " / ".join([" ".join("이" * 10)] * 2500) + "?"]
 assert due_lines("월|물\n" * 12_499 + "토|이\n") == ["12500 이"]
+
+# --at reads no keys, so its notices can be piped to it.
+piped = [os.environ["PROGRAM"], "--notices", "/dev/stdin", "--at", "2027-01-09 10:00"]
+assert subprocess.check_output(piped, input="봄\n".encode(), timeout=20).decode() == "1 봄\n"
 
 replace_with("이\n" * 25_000)
 ours, theirs = pty.openpty()
