@@ -45,7 +45,7 @@ pub fn are_in_reading_order(paths: [List<Point>]) -> Bool {
 }
 
 // Whether every stroke can be followed from end to end on the stone. This goes by the strokes'
-// own paths, and not by the brush's marks or its reserve.
+// own paths, and not by the brush's dabs or its reserve.
 pub fn is_legible(page: Layout, stone: Stone) -> Bool {
   page.strokes().all(stroke => {
     every index in 1..stroke.path.size {

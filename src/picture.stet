@@ -155,11 +155,11 @@ fn saturation(drops: Int, half: F64) -> F64 { F64(drops) / (F64(drops) + half) }
 
 // Petals pass behind the writing, since one is large enough to hide a short stroke.
 fn Viewport.color(self, look: Look, centers: [Point], x: Int, y: Int, weather: Weather) -> Rgb {
-  color = pixel(look, x, y, weather)
+  color = stone_color(look, x, y, weather)
   if look.darkness > barely_damp { color } else { @under_petals(color, centers, x, y) }
 }
 
-fn pixel(look: Look, x: Int, y: Int, weather: Weather) -> Rgb {
+fn stone_color(look: Look, x: Int, y: Int, weather: Weather) -> Rgb {
   lit = stone_in_shade.toward(stone_in_sun, F64(weather.sun) / F64(max_level))
   speckle = F64(stone.grain(x, y) + stone.grain((x + y) / 5, y / 2)) / 510.0
   dry = lit.toward(soaked_stone, 0.06 * speckle)

@@ -111,7 +111,7 @@ fn question_hook() -> Shape {
   Shape { path: over_the_top + [point((50, 46)), point((50, 58))] }
 }
 
-// A short dab at the foot.
+// A very short stroke at the foot.
 fn dot(x: Int) -> Shape { Shape { ..post(x, 99, 100), is_dot: true } }
 
 // The two strokes of ㅈ.

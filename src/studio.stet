@@ -46,8 +46,8 @@ pub fn Studio.new(take turns: Turns) -> Studio {
   Studio { stone: Stone.new(), turns }
 }
 
-// Changes between the time and what's supplied, once the notice that has begun is finished.
-pub fn Studio.switch_text(edit self) { @turns.tells_time = not @turns.tells_time }
+// Asks for the time alone, or for the notices again. A notice that has begun is finished first.
+pub fn Studio.toggle_telling_time(edit self) { @turns.tells_time = not @turns.tells_time }
 
 pub fn Studio.change_notices(edit self, take notices: List<Notice>) {
   claim @turns.notices == old notices and @turns.turn == 0

@@ -32,16 +32,16 @@ fn next_caption(edit studio: Studio, now: LocalTime = noon) -> Text {
 test "with no phrase it writes the time, as it is when the brush begins" {
   var studio = studio_with([])
   expect next_caption(edit studio) == "열두 시 정각"
-  studio.switch_text()
+  studio.toggle_telling_time()
   expect next_caption(edit studio, local_time("2027-01-09 12:01")) == "열두 시 일 분"
 }
 
 test "phrases are written in turn, and the time can come between them" {
   var studio = studio_with(["봄", "여름"])
   expect next_caption(edit studio) == "봄"
-  studio.switch_text()
+  studio.toggle_telling_time()
   expect studio.caption == "봄" and next_caption(edit studio) == "열두 시 정각"
-  studio.switch_text()
+  studio.toggle_telling_time()
   expect next_caption(edit studio) == "여름"
   expect next_caption(edit studio) == "봄"
 }
@@ -49,9 +49,9 @@ test "phrases are written in turn, and the time can come between them" {
 test "the parts of a long phrase are written in turn, and the time waits for the last" {
   var studio = studio_with(["사랑해 고마워 행복해", "봄"])
   expect next_caption(edit studio) == "사랑해 고마워"
-  studio.switch_text()
+  studio.toggle_telling_time()
   for caption in ["행복해", "열두 시 정각"] { expect next_caption(edit studio) == caption }
-  studio.switch_text()
+  studio.toggle_telling_time()
   for caption in ["봄", "사랑해 고마워"] { expect next_caption(edit studio) == caption }
 }
 
@@ -78,7 +78,7 @@ test "a mark isn't carried over to the next phrase, or to the time" {
     expect next_written(edit studio) == written
   }
 
-  studio.switch_text()
+  studio.toggle_telling_time()
   expect next_written(edit studio) == "열두 시 정각 ㅇㅕㄹㄷㅜㅅㅣㅈㅓㅇㄱㅏㄱ"
 }
 
@@ -90,12 +90,12 @@ test "notices are written in turn, and the time alone waits for a notice's last 
     expect next_caption(edit studio) == caption
   }
 
-  studio.switch_text()
+  studio.toggle_telling_time()
   for caption in ["안녕하십니까", "열두 시 정각", "열두 시 정각", "열두 시 정각"] {
     expect next_caption(edit studio) == caption
   }
 
-  studio.switch_text()
+  studio.toggle_telling_time()
   expect next_caption(edit studio) == "물"
 }
 
@@ -275,7 +275,7 @@ test "whatever the weather is or has been, a page fades and the next begins with
     second
   })
 
-  if is_time_next { studio.switch_text() }
+  if is_time_next { studio.toggle_telling_time() }
   spells = [second] + later
   check_wait(edit studio, ticks => spells[ticks / 200 % spells.size])
 }
@@ -291,17 +291,17 @@ test "so does the wettest page, even if the weather helps at first and then drop
   })
 }
 
-type Change = sun(Level) | breeze(Level) | switch
+type Change = sun(Level) | breeze(Level) | press_t
 type Changes = List<Change> where it.size <= 12
 
 test "whatever the keys do, water falls only on a patch that was dry" (changes: Changes) {
   set_time_limit(120s)
   var studio = studio_with(["가나다라", "고마워요", "물"])
-  for change in changes + [:switch] {
+  for change in changes + [:press_t] {
     match change {
       :sun(level) => studio.weather.sun = level
       :breeze(level) => studio.weather.breeze = level
-      :switch => studio.switch_text()
+      :press_t => studio.toggle_telling_time()
     }
 
     for _ in 0..150 { check_tick(edit studio) }
@@ -347,7 +347,7 @@ fn notices_on(board: Board) -> List<Notice> {
   notice_file.parse(lines.join("\n")).notices
 }
 
-// The rules for turns, as the ticket words them.
+// The rules for turns, as README.md words them.
 type Model { board: Board, last: Int = -1, to_finish: List<Text> = [], is_time_alone: Bool = false }
 
 fn Model.begin(edit self, hour: Hour) -> Text {
@@ -385,7 +385,7 @@ test "whatever the file, the clock and the keys do, each page is the model's, dr
         (model.board, model.last) = (board, -1)
       }
       :press_t => {
-        studio.switch_text()
+        studio.toggle_telling_time()
         model.is_time_alone = not model.is_time_alone
       }
       :set_hour(hour) => now.time.hour = hour

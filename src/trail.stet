@@ -3,15 +3,16 @@ import ./block { Stroke }
 import ./geometry { Point }
 import ./stone { Column, Patch, Row }
 
-// A cell gets `share` of the stroke's depth. The middle of a stroke gets at least all of it.
-pub data Mark { x: Column, y: Row, share: Share }
+// The water that a stroke leaves on one cell, which is `share` of the stroke's depth. The middle of
+// a stroke gets at least all of it.
+pub data Dab { x: Column, y: Row, share: Share }
 pub type Share = Int where 0 <= it <= 2 * full_share
 pub const full_share = 256
 
-pub fn Mark.drops(self, depth: Size) -> Size { depth * @share / full_share }
+pub fn Dab.drops(self, depth: Size) -> Size { depth * @share / full_share }
 
-pub spec fn has_cell(marks: [Mark], x: Int, y: Int) -> Bool {
-  any mark in marks { mark.x == x and mark.y == y }
+pub spec fn has_cell(dabs: [Dab], x: Int, y: Int) -> Bool {
+  any dab in dabs { dab.x == x and dab.y == y }
 }
 
 // Every step of a stroke takes the same time. The brush sets off slowly and gathers speed, so a
@@ -30,28 +31,28 @@ pub fn step_count(stroke: Stroke) -> Length {
   (steps.ceil().to_int(0, 1000) else panic("a stroke is far longer than the stone")) + 1
 }
 
-// Returns the marks that each of `count` steps makes. A cell is marked once, by the step that wets
-// it most. `spread` scales the stroke's width, and nothing is marked outside `patch`.
-pub fn of_stroke(stroke: Stroke, count: Length, spread: F64, patch: Patch) -> List<List<Mark>> {
+// Returns the dabs that each of `count` steps makes. A cell gets one, from the step that wets it
+// most. `spread` scales the stroke's width, and no dab falls outside `patch`.
+pub fn of_stroke(stroke: Stroke, count: Length, spread: F64, patch: Patch) -> List<List<Dab>> {
   claim result.size == count
-  claim every marks in result {
-    every mark in marks { patch.holds(mark.x, mark.y) }
+  claim every dabs in result {
+    every dab in dabs { patch.holds(dab.x, dab.y) }
   }
 
   var wettest = Map<(Column, Row), (Size, Share)>()
   for step in 0..count {
     invariant every (x, y), _ in wettest { patch.holds(x, y) }
 
-    for mark in footprint(tip_at(stroke, F64(step) / F64(max(count - 1, 1)), spread), patch) {
+    for dab in footprint(tip_at(stroke, F64(step) / F64(max(count - 1, 1)), spread), patch) {
       invariant every (x, y), _ in wettest { patch.holds(x, y) }
 
-      edit best = wettest.get_or_insert((mark.x, mark.y), (step, 0))
-      if mark.share > best.1 { best = (step, mark.share) }
+      edit best = wettest.get_or_insert((dab.x, dab.y), (step, 0))
+      if dab.share > best.1 { best = (step, dab.share) }
     }
   }
 
-  var steps = List.filled(count, List<Mark>())
-  for (x, y), (step, share) in wettest { steps[step].push(Mark { x, y, share }) }
+  var steps = List.filled(count, List<Dab>())
+  for (x, y), (step, share) in wettest { steps[step].push(Dab { x, y, share }) }
 
   steps
 }
@@ -76,25 +77,25 @@ fn tip_at(stroke: Stroke, time: F64, spread: F64) -> Tip {
 }
 
 // The water is deepest in the middle of the tip, and thins to nothing at its rim.
-fn footprint(tip: Tip, patch: Patch) -> List<Mark> {
-  claim every mark in result { patch.holds(mark.x, mark.y) }
+fn footprint(tip: Tip, patch: Patch) -> List<Dab> {
+  claim every dab in result { patch.holds(dab.x, dab.y) }
 
   core = max(0.3 * tip.radius, half_diagonal)
   rim = max(tip.radius, core) + 0.55
   (left, right) = cells_within(rim, tip.center.x, patch.left, patch.right)
   (top, bottom) = cells_within(rim, tip.center.y, patch.top, patch.bottom)
-  var marks = List<Mark>()
+  var dabs = List<Dab>()
   for y in top..=bottom {
     for x in left..=right {
       distance = tip.center.distance_to(Point { x: F64(x) + 0.5, y: F64(y) + 0.5 })
       if distance >= rim { continue }
       thickness = min((rim - distance) / (rim - core), 1.0).powi(2)
       share = (F64(full_share) * thickness * tip.dwell).round().to_int(0, 2 * full_share)
-      marks.push(Mark { x, y, share: share else panic("the brush never dwells twice as long") })
+      dabs.push(Dab { x, y, share: share else panic("the brush never dwells twice as long") })
     }
   }
 
-  marks
+  dabs
 }
 
 // The first and last cells within `reach` of `center`, of those from `first` to `last`.

@@ -6,20 +6,20 @@ fn bar(is_sweep: Bool = false) -> Stroke {
   Stroke { letter: :flat(:eu), path, radius: 3.0, is_sweep }
 }
 
-fn marks_of(stroke: Stroke, spread: F64 = 1.0, patch: Patch = whole_stone) -> List<Mark> {
+fn dabs_of(stroke: Stroke, spread: F64 = 1.0, patch: Patch = whole_stone) -> List<Dab> {
   of_stroke(stroke, step_count(stroke), spread, patch).flat_map(step => step)
 }
 
 fn share_at(x: Int, y: Int) -> Int {
-  marks_of(bar()).filter(mark => mark.x == x and mark.y == y).sum(mark => mark.share)
+  dabs_of(bar()).filter(dab => dab.x == x and dab.y == y).sum(dab => dab.share)
 }
 
-fn width_at(marks: [Mark], x: Int) -> Int { marks.count(mark => mark.x == x) }
+fn width_at(dabs: [Dab], x: Int) -> Int { dabs.count(dab => dab.x == x) }
 
 test "a stroke is unbroken, and is laid from its start to its end" {
-  middle = marks_of(bar()).filter(mark => mark.y == 20 and 10 <= mark.x <= 50)
-  expect middle.map(mark => Int(mark.x)) == List.filled_by(41, index => 10 + index)
-  expect middle.all(mark => mark.share >= full_share)
+  middle = dabs_of(bar()).filter(dab => dab.y == 20 and 10 <= dab.x <= 50)
+  expect middle.map(dab => Int(dab.x)) == List.filled_by(41, index => 10 + index)
+  expect middle.all(dab => dab.share >= full_share)
 }
 
 test "a stroke thins toward its edges" {
@@ -32,11 +32,11 @@ test "the slow start of a stroke is wetter than its quick end" {
 }
 
 test "a sweep narrows, and a spread brush is wider" {
-  expect width_at(marks_of(bar(is_sweep: true)), 49) < width_at(marks_of(bar()), 49)
-  expect width_at(marks_of(bar(), spread: 1.3), 30) > width_at(marks_of(bar()), 30)
+  expect width_at(dabs_of(bar(is_sweep: true)), 49) < width_at(dabs_of(bar()), 49)
+  expect width_at(dabs_of(bar(), spread: 1.3), 30) > width_at(dabs_of(bar()), 30)
 }
 
-test "nothing is marked outside the patch" {
-  marks = marks_of(bar(), patch: Patch { left: 10, top: 19, right: 50, bottom: 21 })
-  expect marks.size == 41 * 3 and marks.all(mark => 10 <= mark.x <= 50 and 19 <= mark.y <= 21)
+test "no dab falls outside the patch" {
+  dabs = dabs_of(bar(), patch: Patch { left: 10, top: 19, right: 50, bottom: 21 })
+  expect dabs.size == 41 * 3 and dabs.all(dab => 10 <= dab.x <= 50 and 19 <= dab.y <= 21)
 }

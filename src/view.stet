@@ -95,7 +95,7 @@ fn handle_keys(edit studio: Studio) {
   if ui.is_pressed(:left) { sky.breeze = weather.lowered(sky.breeze) }
 
   // A Korean keyboard sends ㅅ and ㅂ for the same two keys.
-  if ui.is_pressed(:char('t')) or ui.is_pressed(:char('ㅅ')) { studio.switch_text() }
+  if ui.is_pressed(:char('t')) or ui.is_pressed(:char('ㅅ')) { studio.toggle_telling_time() }
   if ui.is_pressed(:char('q')) or ui.is_pressed(:char('ㅂ')) { ui.quit() }
 }
 

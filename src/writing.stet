@@ -4,7 +4,7 @@ import ./brush { Brush }
 import ./layout { Layout }
 import ./pacing { Touch }
 import ./stone { Column, Patch, Row, Stone }
-import ./trail { Length, Mark }
+import ./trail { Length, Dab }
 import ./weather { Level, Weather, fiercest_rate }
 
 // Larger characters get a larger brush. It holds this many drops for each cell of a syllable,
@@ -15,7 +15,7 @@ const capacity_per_cell = 40_000.0
 const least_side = 27.0
 
 // What the brush has decided about a stroke. It dips, if it has to, then moves there, then draws.
-pub data Plan { touch: Touch, steps: List<List<Mark>>, dip_ticks: Size, lift_ticks: Size }
+pub data Plan { touch: Touch, steps: List<List<Dab>>, dip_ticks: Size, lift_ticks: Size }
 
 pub type Writing {
   pub readonly patch: Patch,
@@ -79,10 +79,10 @@ spec fn is_plan_for(plan: Plan, stroke: Stroke, length: Length, patch: Patch) ->
 }
 
 // Whether the film is at least this deep all along the middle of these steps.
-spec fn is_as_deep(stone: Stone, steps: [List<Mark>], depth: Int) -> Bool {
-  every marks in steps {
-    every mark in marks {
-      if mark.share >= trail.full_share { stone.at(mark.x, mark.y).film >= depth }
+spec fn is_as_deep(stone: Stone, steps: [List<Dab>], depth: Int) -> Bool {
+  every dabs in steps {
+    every dab in dabs {
+      if dab.share >= trail.full_share { stone.at(dab.x, dab.y).film >= depth }
     }
   }
 }
@@ -102,8 +102,8 @@ pub spec fn Writing.is_all_legible_on(self, stone: Stone) -> Bool {
     and every plan in plans { is_as_deep(stone, plan.steps, pacing.legible_depth) }
 }
 
-spec fn water_for(steps: [List<Mark>], touch: Touch) -> Int {
-  steps.sum(marks => marks.sum(mark => mark.drops(touch.depth())))
+spec fn water_for(steps: [List<Dab>], touch: Touch) -> Int {
+  steps.sum(dabs => dabs.sum(dab => dab.drops(touch.depth())))
 }
 
 // Whether it has yet to write the page's strokes, in turn, and no others.
@@ -144,7 +144,7 @@ fn plan_stroke(stroke: Stroke, length: Length, touch: Touch, patch: Patch, brush
     <= if result.dip_ticks > 0 { brush.capacity } else { brush.held }
 
   steps = trail.of_stroke(stroke, length, touch.spread(), patch)
-  needed = steps.sum(marks => marks.sum(mark => mark.drops(touch.depth())))
+  needed = steps.sum(dabs => dabs.sum(dab => dab.drops(touch.depth())))
   if needed > brush.capacity { panic("one dip is enough for any stroke") }
   dip_ticks = if brush.held < needed { touch.pace.dip_ticks } else { 0 }
   Plan { touch, steps, dip_ticks, lift_ticks: touch.pace.lift_ticks }
@@ -241,24 +241,24 @@ fn draw(edit brush: Brush, edit stone: Stone, plan: Plan, first: Size, end: Size
   claim stone.has_lost_at_most(0, old stone)
   claim every x: Column, y: Row { plan.wets(x, y) or stone.at(x, y) == (old stone).at(x, y) }
 
-  marks = plan.steps[first..end].flat_map(step => step)
-  proof sum_by_pieces(marks, plan.steps[first..end], mark => mark.drops(plan.touch.depth()))
+  dabs = plan.steps[first..end].flat_map(step => step)
+  proof sum_by_pieces(dabs, plan.steps[first..end], dab => dab.drops(plan.touch.depth()))
   prove water_for(plan.steps[first..], plan.touch)
     == water_for(plan.steps[first..end], plan.touch) + water_for(plan.steps[end..], plan.touch)
   prove water_for(plan.steps[end..], plan.touch) >= 0
-  prove every mark in marks {
-    any step in plan.steps { step.has(mark) }
+  prove every dab in dabs {
+    any step in plan.steps { step.has(dab) }
   }
 
   prove every x: Column, y: Row {
-    if trail.has_cell(marks, x, y) { plan.wets(x, y) }
+    if trail.has_cell(dabs, x, y) { plan.wets(x, y) }
   }
 
-  brush.lay(edit stone, marks, plan.touch.depth())
+  brush.lay(edit stone, dabs, plan.touch.depth())
 }
 
 spec fn Plan.wets(self, x: Int, y: Int) -> Bool {
-  any marks in @steps { trail.has_cell(marks, x, y) }
+  any dabs in @steps { trail.has_cell(dabs, x, y) }
 }
 
 pub spec fn Writing.is_at_last_steps(self) -> Bool {

@@ -22,7 +22,7 @@ fn write(page: Layout, weather_at: fn(Int) -> Weather) -> Outcome {
   var was_dipping = false
   while writing.plan is some(plan) {
     (touch, held, step) = (plan.touch, writing.brush.held, writing.step)
-    needed = plan.steps.sum(marks => marks.sum(mark => mark.drops(touch.depth())))
+    needed = plan.steps.sum(dabs => dabs.sum(dab => dab.drops(touch.depth())))
     if plan.dip_ticks == 0 and step == 0 { expect held >= needed }
     if outcome.touches.size == writing.finished { outcome.touches.push(touch) }
 
@@ -213,7 +213,7 @@ test "one dip is enough for the wettest stroke of any syllable, at the least and
     strokes = block.strokes(syllable, page.squares[0].rect)
     stroke = strokes.max_by(one => F64(trail.step_count(one)) * one.radius) else panic("no strokes")
     plan = plan_stroke(stroke, trail.step_count(stroke), pacing.rush, page.patch, brush)
-    most = max(most, plan.steps.sum(marks => marks.sum(mark => mark.drops(pacing.rush.depth()))))
+    most = max(most, plan.steps.sum(dabs => dabs.sum(dab => dab.drops(pacing.rush.depth()))))
   }
 
   // The tenth to spare is for other sizes, and for how a stroke falls on the cells.
@@ -234,7 +234,7 @@ test "no touch wets a cell that a rush doesn't, or gives it a greater share" (
 
 fn shares_of(stroke: Stroke, touch: Touch, patch: Patch) -> Map<(Int, Int), Int> {
   steps = trail.of_stroke(stroke, trail.step_count(stroke), touch.spread(), patch)
-  Map.of(steps.flat_map(marks => marks), mark => ((Int(mark.x), Int(mark.y)), Int(mark.share)))
+  Map.of(steps.flat_map(dabs => dabs), dab => ((Int(dab.x), Int(dab.y)), Int(dab.share)))
 }
 
 test "the brush dips when it needs to, and more often when it writes heavily" {

@@ -12,7 +12,7 @@ import /src/layout { Half, Layout }
 import /src/pacing { rush }
 import /src/phrase { Line, Page }
 import /src/stone { Patch }
-import /src/trail { Length, Mark }
+import /src/trail { Length, Dab }
 import /src/weather { Weather }
 import /src/writing { Writing }
 
@@ -69,10 +69,9 @@ fn spots_of(layouts: [Layout]) -> Map<Text, Spot> {
 }
 
 // Whether a cell with a full share of water lies beside every point of the path.
-fn is_unbroken(path: [Point], marks: [Mark]) -> Bool {
-  middle = Set.of(
-    marks.filter(mark => mark.share >= trail.full_share).map(mark => (Int(mark.x), Int(mark.y)))
-  )
+fn is_unbroken(path: [Point], dabs: [Dab]) -> Bool {
+  middle =
+    Set.of(dabs.filter(dab => dab.share >= trail.full_share).map(dab => (Int(dab.x), Int(dab.y))))
   every index in 1..path.size {
     parts = path[index - 1].distance_to(path[index]).to_int_clamped() + 1
     every part in 0..=parts {
@@ -93,19 +92,19 @@ fn fault_in(stroke: Stroke, spot: Spot) -> Str? {
   whole_stone = Patch { left: 0, top: 0, right: stone.width - 1, bottom: stone.height - 1 }
   steps =
     trail.of_stroke(Stroke { ..stroke, path }, trail.step_count(stroke), rush.spread(), whole_stone)
-  marks = steps.flat_map(step => step).filter(mark => mark.share > 0)
+  dabs = steps.flat_map(step => step).filter(dab => dab.share > 0)
 
   Patch { left, top, right, bottom } = spot.patch
-  if not marks.all(mark => left <= mark.x - across <= right and top <= mark.y - down <= bottom) {
+  if not dabs.all(dab => left <= dab.x - across <= right and top <= dab.y - down <= bottom) {
     return "is cut off"
   }
 
   // The twentieth to spare is for rounding, in the stroke's own place and with a lighter touch.
-  if marks.sum(mark => mark.drops(rush.depth())) > spot.capacity * 19 / 20 {
+  if dabs.sum(dab => dab.drops(rush.depth())) > spot.capacity * 19 / 20 {
     return "needs nearly all of a dip"
   }
 
-  if is_unbroken(path, marks) { none } else { "is broken" }
+  if is_unbroken(path, dabs) { none } else { "is broken" }
 }
 
 // Checks every stroke of every syllable here, and returns the lengths of the slowest syllable's.
