@@ -4,8 +4,10 @@ import zone { LocalTime }
 import ./end_mark { EndMark }
 import ./geometry { Point }
 import ./hangul { Syllable }
-import ./layout { Layout }
+import ./layout { Half, Layout }
+import ./phrase
 import ./stone { Stone }
+import ./weather { Level, Weather }
 
 // Reads a moment such as 2027-01-09 10:00, with or without seconds.
 pub fn local_time(moment: Str) -> LocalTime {
@@ -13,8 +15,48 @@ pub fn local_time(moment: Str) -> LocalTime {
   LocalTime { date, time: TimeOfDay.parse(moment[11..]) else panic("not a time") }
 }
 
+pub const noon = local_time("2027-01-09 12:00")
+
+pub fn sun_and_breeze(level: Level) -> Weather { Weather { sun: level, breeze: level } }
+
+pub const mildest = sun_and_breeze(0)
+pub const fiercest = sun_and_breeze(4)
+
+// Changing weather. Its spells come in turn, round and round.
+pub data Spells { first: Weather, later: List<Weather> }
+
+pub fn Spells.at(self, tick: Int, ticks_a_spell: Int = 60) -> Weather {
+  spell = tick / ticks_a_spell % (1 + @later.size)
+  if spell == 0 { @first } else { @later[spell - 1] }
+}
+
+// Draw a page as these two, and not as one list of records. Stet draws about six syllables here,
+// but only about three records that each hold a syllable, and so hardly ever a crowded page.
+pub type UpToTen = List<Syllable> where 1 <= it.size <= 10
+pub type TenBools = [Bool; 10]
+
+// `has_space` says whether one follows each syllable.
+pub fn phrase_of(syllables: [Syllable], has_space: [Bool], mark: EndMark?) -> Text {
+  var text = ""
+  for index, syllable in syllables {
+    text.push_char(syllable.symbol())
+    if has_space[index] { text.add(" ") }
+  }
+
+  with_mark(text, mark)
+}
+
+pub fn typed(words: [List<Syllable>]) -> Text {
+  words.map(word => word.map(syllable => "{syllable.symbol()}").join("")).join(" ")
+}
+
 pub fn with_mark(text: Str, mark: EndMark?) -> Text {
   if mark is some(one) { "{text.trim_end()}{one.symbol}" } else { text }
+}
+
+// Lays out the first part of a phrase.
+pub fn layout_of(text: Str, half: Half = :upper) -> Layout {
+  layout.arrange(phrase.pages(text)[0], half)
 }
 
 pub fn all_syllables() -> List<Syllable> {

@@ -1,6 +1,4 @@
-import ./helpers { with_mark }
-
-fn layout_of(text: Str, half: Half = :upper) -> Layout { arrange(phrase.pages(text)[0], half) }
+import ./helpers { layout_of, typed, with_mark }
 
 test "a short phrase is large, and in the middle" {
   expect layout_of("물").patch == Patch { left: 44, top: 8, right: 115, bottom: 79 }
@@ -20,8 +18,7 @@ test "syllables are square, in reading order and in the patch" (
   half: Half,
   mark: EndMark?,
 ) {
-  words = [first] + rest
-  text = words.map(word => word.map(syllable => "{syllable.symbol()}").join("")).join(" ")
+  text = typed([first] + rest)
   for page in phrase.pages(with_mark(text, mark)) {
     Layout { patch, squares, .. } = arrange(page, half)
     expect squares.map(square => square.syllable) == page.syllables()
@@ -53,8 +50,7 @@ test "a mark stands just to the right of the last syllable, on its line and in t
   half: Half,
   mark: EndMark,
 ) {
-  words = [first] + rest
-  text = words.map(word => word.map(syllable => "{syllable.symbol()}").join("")).join(" ")
+  text = typed([first] + rest)
   page = arrange(phrase.pages(with_mark(text, mark)).last() else panic("no page"), half)
   last = page.squares[page.squares.size - 1].rect
   strokes = (page.slot else panic("no slot")).strokes()

@@ -1,3 +1,5 @@
+import ./helpers { typed }
+
 // Shows a break between lines as /, and one between pages as |.
 fn broken(text: Str) -> Text {
   pages(text).map(page => page.lines.map(line => line_text(line)).join("/")).join("|")
@@ -60,10 +62,6 @@ test "anything but syllables, spaces and a mark at the end is refused" {
   expect pages("안녕 !") fails Problem.not_a_syllable('!')
   expect pages("안녕?!") fails Problem.not_a_syllable('?')
   expect pages("ㅋㅋ") fails Problem.not_a_syllable('ㅋ')
-}
-
-fn typed(words: [Word]) -> Text {
-  words.map(word => word.map(syllable => "{syllable.symbol()}").join("")).join(" ")
 }
 
 test "the pages have the phrase's syllables, in order" (first: Word, rest: List<Word>) {

@@ -1,11 +1,9 @@
 import ./hangul { Syllable }
-import ./helpers { is_legible, local_time }
+import ./helpers { Spells, fiercest, is_legible, local_time, mildest, noon, phrase_of }
 import ./notice_file
 import ./phrase { Page }
 import ./stone { Patch }
 import ./weather { Level }
-
-const noon = local_time("2027-01-09 12:00")
 
 fn studio_with(phrases: [Str]) -> Studio {
   Studio.new(Turns.of_phrases(phrases.map(text => phrase.pages(text))))
@@ -136,14 +134,13 @@ test "the sun shortens the wait" {
 }
 
 const ticks_a_second = 25
-const mildest = Weather { sun: 0, breeze: 0 }
 const six_forty_one = local_time("2027-01-09 06:41")
 
 // Begins a page in the fiercest weather, turns that to the mildest six seconds later, and stops at
 // the tick when the page is whole. With no text, the page is the time.
 fn after_a_lull(text: Str?) -> Studio {
   var studio = if text is some(supplied) { studio_with([supplied]) } else { studio_with([]) }
-  studio.weather = Weather { sun: 4, breeze: 4 }
+  studio.weather = fiercest
   _ = begin_next(edit studio, six_forty_one)
   for _ in 0..6 * ticks_a_second { studio.tick(six_forty_one) }
   studio.weather = mildest
@@ -200,31 +197,30 @@ test "a page is whole when the brush leaves it, even if the weather turns as fie
   set_time_limit(120s)
   var studio = studio_with([each("새해 복 많이 받으세요", "뾟뾟뾟뾟뾟 뾟뾟뾟뾟뾟", "물")])
   (page, turn) = (studio.next_page(), each(1, 40, 200, 500))
-  expect is_whole_when_left(edit studio, page, ticks => {
-    level = if ticks < turn { 0 } else { 4 }
-    Weather { sun: level, breeze: level }
+  expect is_whole_when_left(edit studio, page, ticks => if ticks < turn {
+    mildest
+  } else {
+    fiercest
   })
 }
 
+// These tests are slow, so they draw a list of records, which is short more often than `UpToTen`.
 data Spaced { syllable: Syllable, has_space: Bool }
 type Phrase = List<Spaced> where 1 <= it.size <= 14
 
 fn parts_of(spaced: Phrase) -> List<Page> {
-  text = spaced.map(one => "{one.syllable.symbol()}" + if one.has_space { " " } else { "" })
-  phrase.pages(text.join(""))
+  phrase.pages(phrase_of(spaced.map(one => one.syllable), spaced.map(one => one.has_space), none))
 }
 
 test "each part of any phrase is whole when the brush leaves it, in any changing weather" (
   spaced: Phrase,
-  first: Weather,
-  later: List<Weather>,
+  spells: Spells,
 ) {
   set_time_limit(120s)
   parts = parts_of(spaced)
-  spells = [first] + later
   var studio = Studio.new(Turns.of_phrases([parts]))
   for part in parts {
-    expect is_whole_when_left(edit studio, part, ticks => spells[ticks / 60 % spells.size])
+    expect is_whole_when_left(edit studio, part, ticks => spells.at(ticks))
   }
 }
 
@@ -263,8 +259,7 @@ fn check_wait(edit studio: Studio, weather_at: fn(Int) -> Weather) {
 test "whatever the weather is or has been, a page fades and the next begins within a minute" (
   spaced: Phrase,
   first: Weather,
-  second: Weather,
-  later: List<Weather>,
+  later: Spells,
   is_time_next: Bool,
 ) {
   set_time_limit(120s)
@@ -272,23 +267,18 @@ test "whatever the weather is or has been, a page fades and the next begins with
   expect is_whole_when_left(edit studio, studio.next_page(), ticks => if ticks < 150 {
     first
   } else {
-    second
+    later.first
   })
 
   if is_time_next { studio.toggle_telling_time() }
-  spells = [second] + later
-  check_wait(edit studio, ticks => spells[ticks / 200 % spells.size])
+  check_wait(edit studio, ticks => later.at(ticks, ticks_a_spell: 200))
 }
 
 test "so does the wettest page, even if the weather helps at first and then drops" {
   set_time_limit(120s)
   var studio = after_a_lull("뾟뾟뾟뾟뾟 뾟뾟뾟뾟뾟")
   turn = each(0, 550, 1000)
-  check_wait(edit studio, ticks => if 500 <= ticks < turn {
-    Weather { sun: 4, breeze: 4 }
-  } else {
-    mildest
-  })
+  check_wait(edit studio, ticks => if 500 <= ticks < turn { fiercest } else { mildest })
 }
 
 type Change = sun(Level) | breeze(Level) | press_t

@@ -3,15 +3,16 @@ import ./block { Stroke }
 import ./end_mark { EndMark }
 import ./geometry { Point, Rect }
 import ./hangul { Final, Initial, Medial, Syllable }
-import ./helpers { arrow, local_time, with_mark }
+import ./helpers {
+  Spells, TenBools, UpToTen, arrow, fiercest, mildest, noon, phrase_of, sun_and_breeze, with_mark,
+}
 import ./layout { Half }
 import ./notice
 import ./notice_file { BadLine }
 import ./phrase { Page }
 import ./stone
 import ./turns { Turns }
-
-const noon = local_time("2027-01-09 12:00")
+import ./weather { Weather }
 
 type Window { pages: List<Page>, scene: Scene, session: ui.Session }
 
@@ -76,7 +77,7 @@ test "on 80 columns the caption has the whole phrase, beside all that the brush 
   gap = if caption.char_count() == 20 { " " } else { "  " }
   var window = Window.new([caption])
   level = each(0, max_level)
-  window.scene.studio.weather = weather.Weather { sun: level, breeze: level }
+  window.scene.studio.weather = sun_and_breeze(level)
   window.scene.tick(noon)
   var seen = Set<Text>()
   while window.scene.studio.writing is some(writing) {
@@ -205,7 +206,7 @@ fn Window.write_page(edit self) {
 }
 
 // `weather_at` is given the number of ticks since the page began.
-fn Window.write_page_in(edit self, weather_at: fn(Int) -> weather.Weather) {
+fn Window.write_page_in(edit self, weather_at: fn(Int) -> Weather) {
   @scene.studio.weather = weather_at(0)
   while @scene.studio.writing is none { @scene.tick(noon) }
   var ticks = 0
@@ -389,29 +390,25 @@ test "every syllable with ㅑ or ㅕ shows two short strokes, on the most crowde
   }
 }
 
-data Drawn { initial: Initial, is_ya: Bool, final: Final, has_space: Bool }
-type DrawnPhrase = List<Drawn> where 1 <= it.size <= 10
 type Extra = Int where 0 <= it <= 40
 
-fn text_of(drawn: DrawnPhrase) -> Text {
-  var text = ""
-  for Drawn { initial, is_ya, final, has_space } in drawn {
-    text.push_char(Syllable { initial, medial: if is_ya { :ya } else { :yeo }, final }.symbol())
-    if has_space { text.add(" ") }
-  }
-
-  text
+fn with_ya_or_yeo(syllables: [Syllable], is_ya: TenBools) -> List<Syllable> {
+  List.filled_by(syllables.size, index => {
+    Syllable { ..syllables[index], medial: if is_ya[index] { :ya } else { :yeo } }
+  })
 }
 
 test "ㅑ and ㅕ show two short strokes on any page, in any steady weather, from 80 by 24 up" (
-  drawn: DrawnPhrase,
+  drawn: UpToTen,
+  is_ya: TenBools,
+  has_space: TenBools,
   mark: EndMark?,
-  steady: weather.Weather,
+  steady: Weather,
   more_columns: Extra,
   more_rows: Extra,
 ) {
   set_time_limit(120s)
-  var window = Window.new([with_mark(text_of(drawn), mark)])
+  var window = Window.new([phrase_of(with_ya_or_yeo(drawn, is_ya), has_space, mark)])
   window.scene.studio.weather = steady
   window.write_page()
   window.expect_none_blurred((80, 24))
@@ -419,17 +416,17 @@ test "ㅑ and ㅕ show two short strokes on any page, in any steady weather, fro
 }
 
 test "ㅑ and ㅕ show two short strokes on any page, however the weather changes" (
-  drawn: DrawnPhrase,
+  drawn: UpToTen,
+  is_ya: TenBools,
+  has_space: TenBools,
   mark: EndMark?,
-  first: weather.Weather,
-  later: List<weather.Weather>,
+  spells: Spells,
   more_columns: Extra,
   more_rows: Extra,
 ) {
   set_time_limit(120s)
-  spells = [first] + later
-  var window = Window.new([with_mark(text_of(drawn), mark)])
-  window.write_page_in(ticks => spells[ticks / 60 % spells.size])
+  var window = Window.new([phrase_of(with_ya_or_yeo(drawn, is_ya), has_space, mark)])
+  window.write_page_in(ticks => spells.at(ticks))
   window.expect_none_blurred((80, 24))
   window.expect_none_blurred((100 + more_columns, 30 + more_rows))
 }
@@ -438,22 +435,19 @@ test "ㅑ and ㅕ show two short strokes on any page, however the weather change
 test "ㅑ and ㅕ show two short strokes if the weather turns from one extreme to the other" {
   set_time_limit(120s)
   text = each("안녕하세요", "녕 뺣 곁 향 폈 뾟 뾟 뾟 뼗 얇") + each("", "?")
-  (from, to) = each((0, max_level), (max_level, 0))
+  (from, to) = each((mildest, fiercest), (fiercest, mildest))
   turn = each(1, 60, 120, 200, 300, 450, 600)
   var window = Window.new([text])
-  window.write_page_in(ticks => {
-    level = if ticks < turn { from } else { to }
-    weather.Weather { sun: level, breeze: level }
-  })
+  window.write_page_in(ticks => if ticks < turn { from } else { to })
 
   for size in [(80, 24), (100, 30)] { window.expect_none_blurred(size) }
 }
 
 test "ㅕ shows two short strokes beside a wet stem, on a line that a mark crowds further" {
   (text, sun) = each(("셛뼏녅엲 엮뼞 셛 셥 뼉.", 4), ("녃냡먏햒 면뺯 댭 폆 엲?", 3))
-  spells = [weather.Weather { sun, breeze: 1 }, weather.Weather { sun: 0, breeze: 0 }]
+  spells = Spells { first: Weather { sun, breeze: 1 }, later: [mildest] }
   var window = Window.new([text])
-  window.write_page_in(ticks => spells[ticks / 60 % 2])
+  window.write_page_in(ticks => spells.at(ticks))
   window.expect_none_blurred((80, 24))
 }
 
@@ -465,9 +459,9 @@ test "ㅒ and ㅖ show two short strokes as well" {
 
 test "on 80 by 24 every bar of 봄 is seen apart, on the most crowded line in a turn of weather" {
   var window = Window.new(["봄 비 눈 꽃 달 별 산 강 숲 길"])
-  window.scene.studio.weather = weather.Weather { sun: 0, breeze: 0 }
+  window.scene.studio.weather = mildest
   while (window.scene.studio.writing?.finished else 0) == 0 { window.scene.tick(noon) }
-  window.scene.studio.weather = weather.Weather { sun: 4, breeze: 4 }
+  window.scene.studio.weather = fiercest
   window.write_page()
 
   // Two are in ㅂ, one in ㅗ and two in ㅁ.
@@ -520,7 +514,7 @@ test "without color, the ㅗ of 회 has its post, or 회사 would read 희사" {
 
 test "without color, the ㅊ of 좇 has its top stroke, or it would read as ㅈ" {
   var window = Window.new(["좇 아 가 는 길 위에 핀 꽃"])
-  window.scene.studio.weather = weather.Weather { sun: 2, breeze: 0 }
+  window.scene.studio.weather = Weather { sun: 2, breeze: 0 }
   window.write_page()
   pixels = window.pixels(:no_color)
   strokes = layout.arrange(window.pages[0], :upper).squares[0].strokes()
@@ -592,33 +586,25 @@ test "on 80 by 24 every ㅔ, and every ㅍ beside an upright vowel, has two upri
   }
 }
 
-// A syllable with ㅔ, or else with ㅍ.
-data WithUprights { syllable: Syllable, is_e: Bool, has_space: Bool }
 type Fewer = Int where 0 <= it <= 9
 
 test "on 80 by 24 ㅔ and ㅍ have two uprights on any page, however the weather changes" (
-  drawn: [WithUprights; 10],
+  drawn: [Syllable; 10],
+  is_e: TenBools,
+  has_space: TenBools,
   left_out: Fewer,
   mark: EndMark?,
-  first: weather.Weather,
-  later: List<weather.Weather>,
+  spells: Spells,
 ) {
   set_time_limit(120s)
-  var text = ""
-  for WithUprights { syllable, is_e, has_space } in drawn[left_out..] {
-    made = if is_e {
-      Syllable { ..syllable, medial: :e }
-    } else {
-      Syllable { ..syllable, initial: :p }
-    }
+  syllables = List.filled_by(10 - left_out, index => if is_e[index] {
+    Syllable { ..drawn[index], medial: :e }
+  } else {
+    Syllable { ..drawn[index], initial: :p }
+  })
 
-    text.push_char(made.symbol())
-    if has_space { text.add(" ") }
-  }
-
-  spells = [first] + later
-  var window = Window.new([with_mark(text, mark)])
-  window.write_page_in(ticks => spells[ticks / 60 % spells.size])
+  var window = Window.new([phrase_of(syllables, has_space, mark)])
+  window.write_page_in(ticks => spells.at(ticks))
   for palette in [ColorSupport.true_color, :no_color] { expect window.clotted(palette) == "" }
 }
 
@@ -674,11 +660,8 @@ test "on 80 by 24 월 has three bars in every place on lines of four syllables a
 
 test "on 80 by 24 a large 월 has three bars, though the weather swings between the extremes" {
   var window = Window.new(["월월월"])
-  window.write_page_in(ticks => {
-    level = ticks / 19 % 2 * max_level
-    weather.Weather { sun: level, breeze: level }
-  })
-
+  swings = Spells { first: mildest, later: [fiercest] }
+  window.write_page_in(ticks => swings.at(ticks, ticks_a_spell: 19))
   window.expect_three_bars_in_each_wol()
 }
 
@@ -687,14 +670,12 @@ type RoomyLine = Int where 0 <= it < roomy_lines.size
 test "on 80 by 24 월 has three bars on such lines, however the weather changes" (
   lines: [RoomyLine; 2],
   mark: EndMark?,
-  first: weather.Weather,
-  later: List<weather.Weather>,
+  spells: Spells,
 ) {
   set_time_limit(120s)
   var window = Window.new([with_mark(lines.map(line => roomy_lines[line]).join(" "), mark)])
   if not has_roomy_lines(window.pages[0]) { return }
-  spells = [first] + later
-  window.write_page_in(ticks => spells[ticks / 60 % spells.size])
+  window.write_page_in(ticks => spells.at(ticks))
   window.expect_three_bars_in_each_wol()
 }
 
@@ -736,21 +717,17 @@ fn Window.broken(edit self, palette: ColorSupport) -> Text {
   found
 }
 
-data Spaced { syllable: Syllable, has_space: Bool }
-
 test "every stroke of a whole page is on the screen, in any weather and colors, from 80 by 24 up" (
-  spaced: [Spaced; 10],
+  syllables: [Syllable; 10],
+  has_space: TenBools,
   mark: EndMark?,
-  first: weather.Weather,
-  later: List<weather.Weather>,
+  spells: Spells,
   more_columns: Extra,
   more_rows: Extra,
 ) {
   set_time_limit(120s)
-  text = spaced.map(one => "{one.syllable.symbol()}" + if one.has_space { " " } else { "" })
-  spells = [first] + later
-  var window = Window.new([with_mark(text.join(""), mark)])
-  window.write_page_in(ticks => spells[ticks / 60 % spells.size])
+  var window = Window.new([phrase_of(syllables, has_space, mark)])
+  window.write_page_in(ticks => spells.at(ticks))
   for size in [(80, 24), (100 + more_columns, 30 + more_rows)] {
     window.session.resize(size)
     for palette in [ColorSupport.true_color, :ansi256, :no_color] {
@@ -854,25 +831,20 @@ test "on 160 by 46 every ㅝ and ㅞ is plain, on two lines of three" {
   }
 }
 
-data WithEo { initial: Initial, is_we: Bool, final: Final, has_space: Bool }
-type PhraseWithEo = List<WithEo> where 1 <= it.size <= 10
-
 test "on 160 by 46 ㅝ and ㅞ show on any page in any weather, and are plain on lines of three" (
-  drawn: PhraseWithEo,
+  drawn: UpToTen,
+  is_we: TenBools,
+  has_space: TenBools,
   mark: EndMark?,
-  first: weather.Weather,
-  later: List<weather.Weather>,
+  spells: Spells,
 ) {
   set_time_limit(120s)
-  var text = ""
-  for WithEo { initial, is_we, final, has_space } in drawn {
-    text.push_char(Syllable { initial, medial: if is_we { :we } else { :weo }, final }.symbol())
-    if has_space { text.add(" ") }
-  }
+  syllables = List.filled_by(drawn.size, index => {
+    Syllable { ..drawn[index], medial: if is_we[index] { :we } else { :weo } }
+  })
 
-  spells = [first] + later
-  var window = Window.new([with_mark(text, mark)], (160, 46))
-  window.write_page_in(ticks => spells[ticks / 60 % spells.size])
+  var window = Window.new([phrase_of(syllables, has_space, mark)], (160, 46))
+  window.write_page_in(ticks => spells.at(ticks))
   expect window.misshapen(:true_color, eo => eo.is_clear and eo.overhang > 0) == ""
   if window.pages[0].lines.all(line => line.sum(word => word.size) <= 3) {
     expect window.misshapen(:true_color, eo => eo.is_plain()) == ""
@@ -942,7 +914,7 @@ test "a mark is clear of the widest syllables and can be told, on a line of any 
     for last in ["예", "야", "요"] {
       var window =
         Window.new(["가 ".repeat(spaces) + "가".repeat(count - spaces - 1) + last + mark])
-      window.scene.studio.weather = weather.Weather { sun: level, breeze: level }
+      window.scene.studio.weather = sun_and_breeze(level)
       window.write_page()
       for palette in [ColorSupport.true_color, :no_color] {
         expect window.mark_seen(palette) == mark
@@ -954,44 +926,37 @@ test "a mark is clear of the widest syllables and can be told, on a line of any 
 test "a hook is clear of its syllable under the most crowded line" {
   var window = Window.new(["봄 비 눈 꽃 달 별 산 강 숲 {each("예", "야")}?"])
   level = each(0, max_level)
-  window.scene.studio.weather = weather.Weather { sun: level, breeze: level }
+  window.scene.studio.weather = sun_and_breeze(level)
   window.write_page()
   expect window.mark_seen(each(ColorSupport.true_color, :no_color)) == "?"
 }
 
 test "a dot is more than a speck under a heavy stroke" {
   var window = Window.new(["믯켲 쑤무!"])
-  window.write_page_in(ticks => weather.Weather { sun: ticks / 60 % 2, breeze: 0 })
+  spells = Spells { first: mildest, later: [Weather { sun: 1, breeze: 0 }] }
+  window.write_page_in(ticks => spells.at(ticks))
   expect window.mark_seen(each(ColorSupport.true_color, :ansi256, :no_color)) == "!"
 }
 
 test "a heavy stroke above a light dot isn't a hook" {
   var window = Window.new(["쀐 쵄!"], each((80, 24), (100, 30)))
-  spells: [(Level, Level); 3] = [(2, 0), (2, 2), (0, 0)]
-  window.write_page_in(ticks => {
-    (sun, breeze) = spells[ticks / 60 % 3]
-    weather.Weather { sun, breeze }
-  })
-
+  spells = Spells { first: Weather { sun: 2, breeze: 0 }, later: [sun_and_breeze(2), mildest] }
+  window.write_page_in(ticks => spells.at(ticks))
   expect window.mark_seen(each(ColorSupport.true_color, :ansi256, :no_color)) == "!"
 }
 
-type SpacedPhrase = List<Spaced> where 1 <= it.size <= 10
-
 test "a mark can be told on any page, in any weather and colors, from 80 by 24 up" (
-  spaced: SpacedPhrase,
+  syllables: UpToTen,
+  has_space: TenBools,
   mark: EndMark,
-  first: weather.Weather,
-  later: List<weather.Weather>,
+  spells: Spells,
   more_columns: Extra,
   more_rows: Extra,
 ) {
   set_time_limit(120s)
-  text = spaced.map(one => "{one.syllable.symbol()}" + if one.has_space { " " } else { "" })
-  last_part = phrase.pages(with_mark(text.join(""), mark)).last() else panic("no page")
-  spells = [first] + later
+  last_part = phrase.pages(phrase_of(syllables, has_space, mark)).last() else panic("no page")
   var window = Window.new([last_part.text()])
-  window.write_page_in(ticks => spells[ticks / 60 % spells.size])
+  window.write_page_in(ticks => spells.at(ticks))
   for size in [
     (80, 24),
     (80 + more_columns, 24 + more_rows),

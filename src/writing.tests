@@ -3,14 +3,11 @@ import ./clock
 import ./end_mark { EndMark }
 import ./geometry
 import ./hangul
-import ./helpers { all_syllables, is_legible, with_mark }
+import ./helpers {
+  Spells, TenBools, UpToTen, all_syllables, fiercest, is_legible, layout_of, mildest, phrase_of,
+}
 import ./phrase
 import ./weather { Weather }
-
-const mildest = Weather { sun: 0, breeze: 0 }
-const fiercest = Weather { sun: 4, breeze: 4 }
-
-fn layout_of(text: Str) -> Layout { layout.arrange(phrase.pages(text)[0], :upper) }
 
 // What happened while a page was written.
 data Outcome { stone: Stone, ticks: Int, dips: Int, touches: List<Touch> }
@@ -88,29 +85,19 @@ test "ten syllables with spaces don't touch, and none is cut off" {
   }
 }
 
-type TenSyllables = List<hangul.Syllable> where 1 <= it.size <= 10
-
-fn layouts_of(syllables: TenSyllables, has_space: [Bool; 10], mark: EndMark?) -> List<Layout> {
-  var text = ""
-  for index, syllable in syllables {
-    text.push_char(syllable.symbol())
-    if has_space[index] { text.add(" ") }
-  }
-
-  phrase.pages(with_mark(text, mark)).map(part => layout.arrange(part, :upper))
+fn layouts_of(text: Str) -> List<Layout> {
+  phrase.pages(text).map(part => layout.arrange(part, :upper))
 }
 
 test "any page is whole in any changing weather" (
-  syllables: TenSyllables,
-  has_space: [Bool; 10],
+  syllables: UpToTen,
+  has_space: TenBools,
   mark: EndMark?,
-  first: Weather,
-  later: List<Weather>,
+  spells: Spells,
 ) {
   set_time_limit(120s)
-  spells = [first] + later
-  for page in layouts_of(syllables, has_space, mark) {
-    expect is_legible(page, write(page, tick => spells[tick / 60 % spells.size]).stone)
+  for page in layouts_of(phrase_of(syllables, has_space, mark)) {
+    expect is_legible(page, write(page, tick => spells.at(tick)).stone)
   }
 }
 
@@ -167,12 +154,12 @@ test last_pace {
 }
 
 test "any page that takes ten seconds or more is hurried if the sun is turned up halfway" (
-  syllables: TenSyllables,
-  has_space: [Bool; 10],
+  syllables: UpToTen,
+  has_space: TenBools,
   mark: EndMark?,
 ) {
   set_time_limit(120s)
-  for page in layouts_of(syllables, has_space, mark) {
+  for page in layouts_of(phrase_of(syllables, has_space, mark)) {
     usual_ticks = beats(page, _ => Weather {}).size
     if weather.tick * usual_ticks >= 10s { expect_hurried_by_the_sun(page, usual_ticks) }
   }
