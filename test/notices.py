@@ -1,9 +1,8 @@
 #!/usr/bin/env python3
 # Gives the built program the largest files of notices and a pipe, and then changes a real file under
 # it in the ways that a fake disk can't show.
-import fcntl, os, pty, select, struct, subprocess, termios, time
-
-command = [os.environ["PROGRAM"], "--notices", "notices.txt"]
+import os, subprocess
+from on_terminal import Window
 
 
 def replace_with(text):
@@ -12,11 +11,15 @@ def replace_with(text):
     os.rename("new.txt", "notices.txt")
 
 
+def printed_for(path, piped=None):
+    command = [os.environ["PROGRAM"], "--notices", path, "--at", "2027-01-09 10:00"]
+    return subprocess.check_output(command, input=piped, timeout=20).decode()
+
+
 def due_lines(text):
     assert len(text.encode()) == 100_000
     replace_with(text)
-    printed = subprocess.check_output(command + ["--at", "2027-01-09 10:00"], timeout=20)
-    return printed.decode().splitlines()
+    return printed_for("notices.txt").splitlines()
 
 
 assert due_lines("물\n" * 25_000) == [f"{number} 물" for number in range(1, 25_001)]
@@ -28,38 +31,17 @@ assert due_lines("이 " * 24_999 + "이?") == ["1 " + " / ".join([" ".join("이"
 assert due_lines("월|물\n" * 12_499 + "토|이\n") == ["12500 이"]
 
 # --at reads no keys, so its notices can be piped to it.
-piped = [os.environ["PROGRAM"], "--notices", "/dev/stdin", "--at", "2027-01-09 10:00"]
-assert subprocess.check_output(piped, input="봄\n".encode(), timeout=20).decode() == "1 봄\n"
+assert printed_for("/dev/stdin", piped="봄\n".encode()) == "1 봄\n"
 
 replace_with("이\n" * 25_000)
-ours, theirs = pty.openpty()
-fcntl.ioctl(theirs, termios.TIOCSWINSZ, struct.pack("HHHH", 24, 80, 0, 0))
-child = subprocess.Popen(
-    command, stdin=theirs, stdout=theirs, stderr=theirs, start_new_session=True,
-    env={"TERM": "xterm-256color", "TZ": "UTC"},
-)
-
-
-def read_some(deadline, wanted):
-    assert time.monotonic() < deadline, f"it took too long over {wanted}"
-    return os.read(ours, 1 << 20) if select.select([ours], [], [], 0.1)[0] else b""
-
-
-def wait_for(wanted, seconds):
-    deadline, seen = time.monotonic() + seconds, b""
-    while wanted.encode() not in seen:
-        assert child.poll() is None, "it ended early"
-        seen = seen[-100:] + read_some(deadline, wanted)
-
-
-try:
-    wait_for("writing ㅇ", 20)
+with Window(["--notices", "notices.txt"], columns=80, rows=24) as window:
+    window.wait_for("writing ㅇ", seconds=20)
     replace_with("\n" * 99_999 + "x")
-    wait_for("file line 100000 is bad", 5)
+    window.wait_for("file line 100000 is bad", seconds=5)
 
     os.mkfifo("pipe")
     os.rename("pipe", "notices.txt")
-    wait_for("file can't be read", 5)
+    window.wait_for("file can't be read", seconds=5)
 
     # Some editors move the old file away, and some setups link to a file elsewhere.
     os.rename("notices.txt", "notices.txt~")
@@ -67,16 +49,9 @@ try:
     with open("elsewhere/real.txt", "w", encoding="utf-8") as file:
         file.write("눈\nopen")
     os.symlink("elsewhere/real.txt", "notices.txt")
-    wait_for("file line 2 is bad", 5)
+    window.wait_for("file line 2 is bad", seconds=5)
 
     os.truncate("elsewhere/real.txt", len("눈\n".encode()))
-    os.write(ours, b"\x1b[A\x1b[C" * 4)  # Fierce weather shortens the wait.
-    wait_for("눈", 90)
-
-    os.write(ours, b"q")
-    deadline = time.monotonic() + 10
-    while child.poll() is None:
-        read_some(deadline, "quitting")
-    assert child.returncode == 0, child.returncode
-finally:
-    child.kill()
+    window.press("\x1b[A\x1b[C" * 4)  # Fierce weather shortens the wait.
+    window.wait_for("눈", seconds=90)
+    window.quit()
