@@ -1,4 +1,3 @@
-import io
 import ./block { Stroke }
 import ./end_mark { EndMark }
 import ./geometry { Point, Rect }
@@ -8,15 +7,14 @@ import ./helpers {
 }
 import ./layout { Half }
 import ./notice
-import ./notice_file { BadLine }
 import ./phrase { Page }
 import ./stone
 import ./turns { Turns }
 import ./weather { Weather }
 
-type Window { pages: List<Page>, scene: Scene, session: ui.Session }
+pub data Window { pages: List<Page>, scene: Scene, session: ui.Session }
 
-fn Window.new(phrases: [Str], size: (Int, Int) = (80, 24)) -> Window {
+pub fn Window.new(phrases: [Str], size: (Int, Int) = (80, 24)) -> Window {
   parts: List<notice.Parts> = phrases.map(text => phrase.pages(text))
   scene = Scene.new(Studio.new(Turns.of_phrases(parts)))
   var window = Window {
@@ -29,22 +27,29 @@ fn Window.new(phrases: [Str], size: (Int, Int) = (80, 24)) -> Window {
   window
 }
 
-fn Window.frame(edit self, palette: ColorSupport) -> tui.Frame {
+pub fn Window.studio(self) -> edit Studio { @scene.studio }
+
+pub fn Window.in_force(self) -> InForce? { @scene.in_force }
+
+// Lets a tick pass without drawing it.
+pub fn Window.tick(edit self) { @scene.tick(noon) }
+
+pub fn Window.frame(edit self, palette: ColorSupport) -> tui.Frame {
   edit scene = @scene
   @session.render((edit provider) => with ui.View = edit provider {
     show(edit scene, noon, palette)
   })
 }
 
-fn Window.text(edit self) -> Text { @frame(:no_color).text() }
+pub fn Window.text(edit self) -> Text { @frame(:no_color).text() }
 
-fn Window.after_keys(edit self, keys: Str) -> Text {
+pub fn Window.after_keys(edit self, keys: Str) -> Text {
   @session.send_keys(keys)
   @text()
 }
 
 // Lets ticks pass until the screen has this text.
-fn Window.wait_for(edit self, wanted: Str) -> Text {
+pub fn Window.wait_for(edit self, wanted: Str) -> Text {
   for _ in 0..2000 {
     @session.advance(weather.tick)
     text = @text()
@@ -52,6 +57,24 @@ fn Window.wait_for(edit self, wanted: Str) -> Text {
   }
 
   panic("it never showed {wanted}")
+}
+
+// Writes the next page without drawing it, and stops at the tick when it's whole.
+pub fn Window.write_page(edit self) {
+  steady = @scene.studio.weather
+  @write_page_in(_ => steady)
+}
+
+// `weather_at` is given the number of ticks since the page began.
+pub fn Window.write_page_in(edit self, weather_at: fn(Int) -> Weather) {
+  @scene.studio.weather = weather_at(0)
+  while @scene.studio.writing is none { @tick() }
+  var ticks = 0
+  while @scene.studio.writing is not none {
+    ticks += 1
+    @scene.studio.weather = weather_at(ticks)
+    @tick()
+  }
 }
 
 test "the brush dips, writes each letter in turn, and waits" {
@@ -77,10 +100,10 @@ test "on 80 columns the caption has the whole phrase, beside all that the brush 
   gap = if caption.char_count() == 20 { " " } else { "  " }
   var window = Window.new([caption])
   level = each(0, max_level)
-  window.scene.studio.weather = sun_and_breeze(level)
-  window.scene.tick(noon)
+  window.studio().weather = sun_and_breeze(level)
+  window.tick()
   var seen = Set<Text>()
-  while window.scene.studio.writing is some(writing) {
+  while window.studio().writing is some(writing) {
     (doing, held) = (activity(writing), gauge(writing.brush))
     if seen.add(doing) {
       status = window.text().lines()[22]
@@ -88,30 +111,8 @@ test "on 80 columns the caption has the whole phrase, beside all that the brush 
       expect status.contains(" brush {held}")
     }
 
-    window.scene.tick(noon)
+    window.tick()
   }
-}
-
-test "the arrows change the sun and the breeze, as far as they go" {
-  var window = Window.new([])
-  expect window.text().contains("sun ●●○○   ←→ breeze ●○○○   q quit")
-  expect window.after_keys("\x1b[A\x1b[C").contains("sun ●●●○   ←→ breeze ●●○○")
-  expect window.after_keys("\x1b[A\x1b[D".repeat(5)).contains("sun ●●●●   ←→ breeze ○○○○")
-  expect window.after_keys("\x1b[B\x1b[C".repeat(5)).contains("sun ○○○○   ←→ breeze ●●●●")
-}
-
-test "t changes to the time, and back" {
-  var window = Window.new(["물"], (60, 8))
-  expect window.text().contains("t time next")
-  expect window.after_keys(each("t", "ㅅ")).contains("t phrase next")
-  _ = window.wait_for("열두 시 정각")
-  expect window.after_keys("t").contains("t time next")
-}
-
-test "q quits, on either keyboard" {
-  var window = Window.new([])
-  _ = window.after_keys(each("q", "ㅂ"))
-  expect window.session.has_quit()
 }
 
 test "the writing carries on through a resize" {
@@ -121,156 +122,6 @@ test "the writing carries on through a resize" {
   _ = window.text()
   window.session.resize((60, 8))
   expect window.text().contains("writing ㅜ") and window.text().contains("▓")
-}
-
-fn Window.of_file(text: Str) -> Window {
-  var window = Window.new([])
-  window.scene.follow(InForce.new(notice_file.parse(text)))
-  window
-}
-
-fn Window.change_file(edit self, change: fn(edit InForce)) {
-  var latest = @scene.in_force else panic("it has no file")
-  change(edit latest)
-  @scene.follow(latest)
-}
-
-fn Window.save(edit self, text: Str) {
-  file = notice_file.parse(text)
-  @change_file((edit latest) => latest.accept(file))
-}
-
-// Stops as the last of `count` more pages begins, and returns their captions.
-fn Window.captions(edit self, count: Size) -> Text {
-  var captions = List<Text>()
-  for _ in 0..count {
-    while @scene.studio.writing is not none { @scene.tick(noon) }
-    while @scene.studio.writing is none { @scene.tick(noon) }
-    captions.push(@scene.studio.caption)
-  }
-
-  captions.join(", ")
-}
-
-test "a new file starts from the top, once the notice that has begun is finished" {
-  var window = Window.of_file("물\ntime\n여러분 안녕하십니까")
-  expect window.captions(3) == "물, 열두 시 정각, 여러분"
-  for _ in 0..100 { window.scene.tick(noon) }
-  before = window.text()
-  window.save("봄\n꽃")
-  expect window.text() == before
-  expect window.captions(4) == "안녕하십니까, 봄, 꽃, 봄"
-}
-
-test "the same text keeps the turn, even after a bad file, and any other text doesn't" {
-  var window = Window.of_file("봄\n꽃\n눈")
-  expect window.captions(1) == "봄"
-  window.change_file((edit latest) => latest.reject(:too_large))
-  window.save("봄\r\n꽃\r\n눈\r\n")
-  expect window.captions(1) == "꽃"
-  window.save("봄\n꽃\n눈\n# a comment")
-  expect window.captions(1) == "봄"
-}
-
-test "t works while the file is empty, and outlasts a change to it" {
-  var window = Window.of_file("")
-  expect window.text().contains("t time next")
-  expect window.after_keys("t").contains("t notice next")
-  window.save("물")
-  expect window.captions(1) == "열두 시 정각"
-  expect window.after_keys("t").contains("t time next") and window.captions(1) == "물"
-}
-
-test "on 80 by 24 a warning stands beside all the keys until it's mended, and moves nothing else" {
-  (problem, words) = each(
-    (watch.Problem.bad_line(BadLine { number: 2, fault: :no_condition }), "file line 2 is bad"),
-    (:bad_line(BadLine { number: 100_000, fault: :not_utf8 }), "file line 100000 is bad"),
-    (:unreadable(io.error("notices.txt", :missing)), "file can't be read"),
-    (:too_large, "file is too large"),
-  )
-  var window = Window.of_file("새해 복 많이 받으세요")
-  window.write_page()
-  before = window.after_keys("t")
-  window.change_file((edit latest) => latest.reject(problem))
-  warned = window.text()
-  expect warned.lines()[..23] == before.lines()[..23]
-  expect warned.lines()[23] == " {words} {before.lines()[23]}"
-  window.save("새해 복 많이 받으세요")
-  expect window.text() == before
-}
-
-// Writes the next page without drawing it, and stops at the tick when it's whole.
-fn Window.write_page(edit self) {
-  steady = @scene.studio.weather
-  @write_page_in(_ => steady)
-}
-
-// `weather_at` is given the number of ticks since the page began.
-fn Window.write_page_in(edit self, weather_at: fn(Int) -> Weather) {
-  @scene.studio.weather = weather_at(0)
-  while @scene.studio.writing is none { @scene.tick(noon) }
-  var ticks = 0
-  while @scene.studio.writing is not none {
-    ticks += 1
-    @scene.studio.weather = weather_at(ticks)
-    @scene.tick(noon)
-  }
-}
-
-// Writes the next page, and presses the keys when `key_tick` ticks of it have passed. Returns how
-// many it took, and the status line as each stroke after the keys was begun.
-fn Window.write_page_with(edit self, keys: Str, key_tick: Int) -> (Int, List<Text>) {
-  while @scene.studio.writing is none { @scene.tick(noon) }
-  var ticks = 0, statuses = List<Text>(), last_seen = -1
-  while @scene.studio.writing is some(writing) {
-    stroke = writing.finished
-    is_new = ticks >= key_tick and stroke != last_seen and activity(writing) != "dipping"
-    if ticks == key_tick { _ = @after_keys(keys) }
-    if is_new {
-      statuses.push(@text().lines()[22])
-      last_seen = stroke
-    }
-
-    @scene.tick(noon)
-    ticks += 1
-  }
-
-  (ticks, statuses)
-}
-
-test "turning up the sun halfway hurries the brush, which is slow if no key is pressed" {
-  (text, halfway, usual, least_gain) =
-    each(("물로 쓴 글씨", 11s, 21_880ms, 1s), ("어서 오세요!", 6s, 12_600ms, weather.tick))
-  var left_alone = Window.new([text]), sunny = Window.new([text])
-  (usual_ticks, usual_statuses) = left_alone.write_page_with("", 0)
-  expect weather.tick * usual_ticks == usual
-  expect usual_statuses.all(status => status.contains(", slow and "))
-
-  (ticks, statuses) = sunny.write_page_with("\x1b[A\x1b[A", halfway.ms() / weather.tick.ms())
-  expect statuses[1..].all(status => status.contains("writing") and not status.contains("slow"))
-  expect weather.tick * ticks <= usual - least_gain
-}
-
-test "turning up the breeze halfway, and not the sun, leaves the brush slow" {
-  var window = Window.new(["물로 쓴 글씨"])
-  (ticks, statuses) = window.write_page_with("\x1b[C".repeat(3), 11s.ms() / weather.tick.ms())
-  expect window.text().contains("sun ●●○○   ←→ breeze ●●●●")
-  expect not statuses.is_empty() and statuses.all(status => status.contains(", slow and "))
-  expect weather.tick * ticks == 22_680ms
-}
-
-test "after the keys turn the weather down to nothing, the clock goes on and the controls stay" {
-  var window = Window.new([])
-  _ = window.after_keys("\x1b[A\x1b[C".repeat(4))
-  for _ in 0..150 { window.scene.tick(noon) }
-  _ = window.after_keys("\x1b[B\x1b[D".repeat(4))
-  window.write_page()
-  for _ in 0..1500 {
-    if window.scene.studio.writing is none { window.scene.tick(noon) }
-  }
-
-  expect window.text().contains("열두 시 정각  dipping")
-  expect window.text().contains("sun ○○○○   ←→ breeze ○○○○")
 }
 
 // How dark each pixel of the picture is, row by row, from 0 for bare stone to 1 for black.
@@ -409,7 +260,7 @@ test "ㅑ and ㅕ show two short strokes on any page, in any steady weather, fro
 ) {
   set_time_limit(120s)
   var window = Window.new([phrase_of(with_ya_or_yeo(drawn, is_ya), has_space, mark)])
-  window.scene.studio.weather = steady
+  window.studio().weather = steady
   window.write_page()
   window.expect_none_blurred((80, 24))
   window.expect_none_blurred((80 + more_columns, 24 + more_rows))
@@ -459,9 +310,9 @@ test "ㅒ and ㅖ show two short strokes as well" {
 
 test "on 80 by 24 every bar of 봄 is seen apart, on the most crowded line in a turn of weather" {
   var window = Window.new(["봄 비 눈 꽃 달 별 산 강 숲 길"])
-  window.scene.studio.weather = mildest
-  while (window.scene.studio.writing?.finished else 0) == 0 { window.scene.tick(noon) }
-  window.scene.studio.weather = fiercest
+  window.studio().weather = mildest
+  while (window.studio().writing?.finished else 0) == 0 { window.tick() }
+  window.studio().weather = fiercest
   window.write_page()
 
   // Two are in ㅂ, one in ㅗ and two in ㅁ.
@@ -514,7 +365,7 @@ test "without color, the ㅗ of 회 has its post, or 회사 would read 희사" {
 
 test "without color, the ㅊ of 좇 has its top stroke, or it would read as ㅈ" {
   var window = Window.new(["좇 아 가 는 길 위에 핀 꽃"])
-  window.scene.studio.weather = Weather { sun: 2, breeze: 0 }
+  window.studio().weather = Weather { sun: 2, breeze: 0 }
   window.write_page()
   pixels = window.pixels(:no_color)
   strokes = layout.arrange(window.pages[0], :upper).squares[0].strokes()
@@ -738,9 +589,9 @@ test "every stroke of a whole page is on the screen, in any weather and colors, 
 
 test "별 doesn't read as 벌 if the breeze drops with a petal on it" {
   var window = Window.new(["봄 비 눈 꽃 달 별 산 강 숲 길"])
-  for _ in 0..100 { window.scene.tick(noon) }
+  for _ in 0..100 { window.tick() }
   _ = window.after_keys("\x1b[D")
-  while window.scene.studio.writing is not none { window.scene.tick(noon) }
+  while window.studio().writing is not none { window.tick() }
   expect window.blurred(:true_color) == ""
 }
 
@@ -914,7 +765,7 @@ test "a mark is clear of the widest syllables and can be told, on a line of any 
     for last in ["예", "야", "요"] {
       var window =
         Window.new(["가 ".repeat(spaces) + "가".repeat(count - spaces - 1) + last + mark])
-      window.scene.studio.weather = sun_and_breeze(level)
+      window.studio().weather = sun_and_breeze(level)
       window.write_page()
       for palette in [ColorSupport.true_color, :no_color] {
         expect window.mark_seen(palette) == mark
@@ -926,7 +777,7 @@ test "a mark is clear of the widest syllables and can be told, on a line of any 
 test "a hook is clear of its syllable under the most crowded line" {
   var window = Window.new(["봄 비 눈 꽃 달 별 산 강 숲 {each("예", "야")}?"])
   level = each(0, max_level)
-  window.scene.studio.weather = sun_and_breeze(level)
+  window.studio().weather = sun_and_breeze(level)
   window.write_page()
   expect window.mark_seen(each(ColorSupport.true_color, :no_color)) == "?"
 }
