@@ -1,11 +1,11 @@
 import ./block { Stroke }
 import ./end_mark { EndMark }
 import ./geometry { Point, Rect }
-import ./hangul { Final, Initial, Medial, Syllable }
+import ./hangul { Final, Initial, Letter, Medial, Syllable }
 import ./helpers {
   Spells, TenBools, UpToTen, arrow, fiercest, mildest, noon, phrase_of, sun_and_breeze, with_mark,
 }
-import ./layout { Half }
+import ./layout { Half, Square }
 import ./notice
 import ./phrase { Page }
 import ./stone
@@ -124,20 +124,30 @@ test "the writing carries on through a resize" {
   expect window.text().contains("writing ㅜ") and window.text().contains("▓")
 }
 
-// How dark each pixel of the picture is, row by row, from 0 for bare stone to 1 for black.
-fn Window.pixels(edit self, palette: ColorSupport) -> List<List<F64>> {
-  frame = @frame(palette)
+// A pixel is plainly darker than another, or than bare stone, if it's darker by more than this.
+pub const plainly_darker = 0.3
+
+// `pixels` has the darkness of each, row by row, from 0 for bare stone to 1 for black. `squares`
+// says where the page's syllables should be.
+pub data Screen { pixels: List<List<F64>>, squares: List<Square> }
+
+// The window has to be showing its first page, on this half of the stone.
+pub fn screen_of(edit window: Window, palette: ColorSupport, half: Half = :upper) -> Screen {
+  frame = window.frame(palette)
   lines = frame.runs()[..frame.rows - 2]
   var rows = List<List<F64>>()
   for line in lines {
     halves = line.flat_map(run => run.text.char_list().map(char => halves_of(char, run.style)))
-    rows.push(halves.map(half => half.0))
-    rows.push(halves.map(half => half.1))
+    rows.push(halves.map(both => both.0))
+    rows.push(halves.map(both => both.1))
   }
 
   for edit row in rows { row.grow_to(frame.columns, 1.0) }
   bare = rows[0][0]
-  rows.map(row => row.map(light => 1.0 - light / bare))
+  Screen {
+    pixels: rows.map(row => row.map(light => 1.0 - light / bare)),
+    squares: layout.arrange(window.pages[0], half).squares,
+  }
 }
 
 // How much light comes from the upper and the lower half of a character.
@@ -162,12 +172,12 @@ fn halves_of(char: Char, style: Style) -> (F64, F64) {
 }
 
 // The column and the row of the pixel that shows a point of the stone.
-fn pixel_at(pixels: [List<F64>], point: Point) -> (Int, Int) {
-  (width, height) = (F64(pixels[0].size), F64(pixels.size))
+pub fn Screen.pixel_at(self, point: Point) -> (Int, Int) {
+  (width, height) = (F64(@pixels[0].size), F64(@pixels.size))
 
   // Until the terminal has both 100 columns and 30 rows, a pixel is two cells.
   if 80.0 <= width and 44.0 <= height and (width < 100.0 or height < 56.0) {
-    (left, top) = ((pixels[0].size - 80) / 2, (pixels.size - 44) / 4 * 2)
+    (left, top) = ((@pixels[0].size - 80) / 2, (@pixels.size - 44) / 4 * 2)
     return (left + (point.x / 2.0).to_int_clamped(), top + (point.y / 2.0).to_int_clamped())
   }
 
@@ -177,50 +187,72 @@ fn pixel_at(pixels: [List<F64>], point: Point) -> (Int, Int) {
   (x.to_int_clamped(), y.to_int_clamped())
 }
 
-// Whether, going down through two level strokes, you meet dark, then plainly lighter, then dark.
-fn are_seen_as_two(pixels: [List<F64>], upper: Stroke, lower: Stroke) -> Bool {
-  (left, top) = pixel_at(pixels, upper.path[0])
-  (right, bottom) = (pixel_at(pixels, upper.path[1]).0, pixel_at(pixels, lower.path[0]).1)
-  any x in left..=right {
-    any between in top + 1..bottom {
-      dark = pixels[between][x] + 0.3
-      pixels[top - 1..between].any(row => row[x] > dark)
-        and pixels[between + 1..=bottom + 1].any(row => row[x] > dark)
-    }
+pub fn Screen.column(self, x: Int) -> List<F64> { @pixels.map(row => row[x]) }
+
+pub fn Screen.is_dark(self, x: Int, y: Int) -> Bool {
+  y < @pixels.size and @pixels[y][x] > plainly_darker
+}
+
+// The syllables that don't pass a check, so that a test which fails names them.
+pub fn Screen.syllables_failing(self, check: fn(Screen, Square) -> Bool) -> Text {
+  failing = @squares.filter(square => not check(self, square))
+  failing.map(square => "{square.syllable.symbol()}").join("")
+}
+
+// Whether, along a row or a column of pixels, plainly lighter stone lies between two strokes that
+// cross it at `first` and `last`.
+pub fn is_parted(line: [F64], first: Int, last: Int) -> Bool {
+  any between in first + 1..last {
+    dark = line[between] + plainly_darker
+    line[first - 1..between].any(one => one > dark)
+      and line[between + 1..min(last + 2, line.size)].any(one => one > dark)
   }
 }
 
-// The syllables of the page that's on the screen in which two short strokes look like one.
-fn Window.blurred(edit self, palette: ColorSupport, half: Half = :upper) -> Text {
-  pixels = @pixels(palette)
-  var found = ""
-  for square in layout.arrange(@pages[0], half).squares {
-    bars = square.strokes().filter(stroke => stroke.letter is :upright(_) and not stroke.is_sweep)
-    [upper, lower] = bars else continue
-    if not are_seen_as_two(pixels, upper, lower) { found.push_char(square.syllable.symbol()) }
-  }
+// How many pixels in a row pass the test, starting from the first.
+pub fn run_length(passes: fn(Int) -> Bool) -> Int {
+  var count = 0
+  while passes(count) { count += 1 }
+  count
+}
 
-  found
+// How many columns or rows a terminal has beyond some size.
+pub type Extra = Int where 0 <= it <= 40
+
+// Whether two level strokes are parted somewhere along the upper one.
+fn are_bars_apart(screen: Screen, upper: Stroke, lower: Stroke) -> Bool {
+  (left, top) = screen.pixel_at(upper.path[0])
+  (right, bottom) = (screen.pixel_at(upper.path[1]).0, screen.pixel_at(lower.path[0]).1)
+  any x in left..=right { is_parted(screen.column(x), top, bottom) }
+}
+
+// A syllable passes if its vowel hasn't two short strokes.
+fn shows_both_short_strokes(screen: Screen, square: Square) -> Bool {
+  bars =
+    square.strokes().filter(stroke => stroke.letter is :upright(_) and arrow(stroke.path) == "→")
+  [upper, lower] = bars else return true
+  are_bars_apart(screen, upper, lower)
+}
+
+fn expect_both_short_strokes(edit window: Window, size: (Int, Int), half: Half = :upper) {
+  window.session.resize(size)
+  for palette in [ColorSupport.true_color, :no_color] {
+    expect screen_of(edit window, palette, half).syllables_failing(shows_both_short_strokes) == ""
+  }
 }
 
 test "on 80 by 24 the short strokes of 녕 are two, on either half of the stone" {
-  palette = each(ColorSupport.true_color, :no_color)
   var window = Window.new(["안녕하세요"])
   for half in [Half.upper, :lower] {
     window.write_page()
-    expect window.blurred(palette, half) == ""
+    expect_both_short_strokes(edit window, (80, 24), half)
   }
 }
 
 test "on 80 by 24 the short strokes of 양, 념, 겨, 향 and 경 are two" {
   var window = Window.new(["양념 겨울향 경력"])
   window.write_page()
-  expect window.blurred(each(ColorSupport.true_color, :no_color)) == ""
-}
-
-fn Window.expect_none_blurred(edit self, size: (Int, Int)) {
-  @session.resize(size)
-  for palette in [ColorSupport.true_color, :no_color] { expect @blurred(palette) == "" }
+  expect_both_short_strokes(edit window, (80, 24))
 }
 
 test "every syllable with ㅑ or ㅕ shows two short strokes, on the most crowded line" {
@@ -236,12 +268,10 @@ test "every syllable with ㅑ or ㅕ shows two short strokes, on the most crowde
 
     // From 100 by 30, the pixels cut across the stone's cells, and at first are hardly finer.
     for size in [(80, 24), (83, 25), (84, 26), (100, 30), (103, 31)] {
-      window.expect_none_blurred(size)
+      expect_both_short_strokes(edit window, size)
     }
   }
 }
-
-type Extra = Int where 0 <= it <= 40
 
 fn with_ya_or_yeo(syllables: [Syllable], is_ya: TenBools) -> List<Syllable> {
   List.filled_by(syllables.size, index => {
@@ -262,8 +292,8 @@ test "ㅑ and ㅕ show two short strokes on any page, in any steady weather, fro
   var window = Window.new([phrase_of(with_ya_or_yeo(drawn, is_ya), has_space, mark)])
   window.studio().weather = steady
   window.write_page()
-  window.expect_none_blurred((80, 24))
-  window.expect_none_blurred((80 + more_columns, 24 + more_rows))
+  expect_both_short_strokes(edit window, (80, 24))
+  expect_both_short_strokes(edit window, (80 + more_columns, 24 + more_rows))
 }
 
 test "ㅑ and ㅕ show two short strokes on any page, however the weather changes" (
@@ -278,8 +308,8 @@ test "ㅑ and ㅕ show two short strokes on any page, however the weather change
   set_time_limit(120s)
   var window = Window.new([phrase_of(with_ya_or_yeo(drawn, is_ya), has_space, mark)])
   window.write_page_in(ticks => spells.at(ticks))
-  window.expect_none_blurred((80, 24))
-  window.expect_none_blurred((100 + more_columns, 30 + more_rows))
+  expect_both_short_strokes(edit window, (80, 24))
+  expect_both_short_strokes(edit window, (100 + more_columns, 30 + more_rows))
 }
 
 // A turn to fierce leaves the first strokes faint, and one to mild leaves them wide and wet.
@@ -291,7 +321,7 @@ test "ㅑ and ㅕ show two short strokes if the weather turns from one extreme t
   var window = Window.new([text])
   window.write_page_in(ticks => if ticks < turn { from } else { to })
 
-  for size in [(80, 24), (100, 30)] { window.expect_none_blurred(size) }
+  for size in [(80, 24), (100, 30)] { expect_both_short_strokes(edit window, size) }
 }
 
 test "ㅕ shows two short strokes beside a wet stem, on a line that a mark crowds further" {
@@ -299,13 +329,18 @@ test "ㅕ shows two short strokes beside a wet stem, on a line that a mark crowd
   spells = Spells { first: Weather { sun, breeze: 1 }, later: [mildest] }
   var window = Window.new([text])
   window.write_page_in(ticks => spells.at(ticks))
-  window.expect_none_blurred((80, 24))
+  expect_both_short_strokes(edit window, (80, 24))
 }
 
 test "ㅒ and ㅖ show two short strokes as well" {
   var window = Window.new(["옛 얘 녭 걘 곈 몛 옐 섕 톈 꼥"])
   window.write_page()
-  window.expect_none_blurred((80, 24))
+  expect_both_short_strokes(edit window, (80, 24))
+}
+
+// The strokes that set off level.
+fn bars_in(square: Square) -> List<Stroke> {
+  square.strokes().filter(stroke => stroke.path[0].y == stroke.path[1].y)
 }
 
 test "on 80 by 24 every bar of 봄 is seen apart, on the most crowded line in a turn of weather" {
@@ -316,21 +351,20 @@ test "on 80 by 24 every bar of 봄 is seen apart, on the most crowded line in a 
   window.write_page()
 
   // Two are in ㅂ, one in ㅗ and two in ㅁ.
-  strokes = layout.arrange(window.pages[0], :upper).squares[0].strokes()
-  bars = strokes.filter(stroke => stroke.path[0].y == stroke.path[1].y)
-  pixels = window.pixels(each(ColorSupport.true_color, :no_color))
+  screen = screen_of(edit window, each(ColorSupport.true_color, :no_color))
+  bars = bars_in(screen.squares[0])
   expect bars.size == 5
-  for index in 1..bars.size { expect are_seen_as_two(pixels, bars[index - 1], bars[index]) }
+  for index in 1..bars.size { expect are_bars_apart(screen, bars[index - 1], bars[index]) }
 }
 
 test "on 80 by 24 the ㅗ of 복 has its post, or the greeting would read 븍" {
   var window = Window.new(["새해 복 많이 받으세요"])
   window.write_page()
-  pixels = window.pixels(each(ColorSupport.true_color, :no_color))
-  strokes = layout.arrange(window.pages[0], :upper).squares[2].strokes()
+  screen = screen_of(edit window, each(ColorSupport.true_color, :no_color))
+  strokes = screen.squares[2].strokes()
   [post, _] = strokes.filter(stroke => stroke.letter is :flat(:o)) else panic("ㅗ has two strokes")
-  (x, foot) = pixel_at(pixels, post.path[1])
-  expect pixels[foot - 1][x] > pixels[foot - 1][x + 2] + 0.3
+  (x, foot) = screen.pixel_at(post.path[1])
+  expect screen.pixels[foot - 1][x] > screen.pixels[foot - 1][x + 2] + plainly_darker
 }
 
 test "the ㅂ of 복 and 받 and the ㅁ of 많 are open from 80 by 24 up to 160 by 46" {
@@ -338,88 +372,74 @@ test "the ㅂ of 복 and 받 and the ㅁ of 많 are open from 80 by 24 up to 160
   palette = each(ColorSupport.true_color, :no_color)
   var window = Window.new(["새해 복 많이 받으세요"])
   window.write_page()
-  squares = layout.arrange(window.pages[0], :upper).squares
-  syllables = [2, 3, 5].map(index => {
-    squares[index].strokes().filter(stroke => stroke.path[0].y == stroke.path[1].y)
-  })
 
   // The stone's size goes by the columns or by the rows, whichever leave less room.
   sizes = List.filled_by(81, more => (80 + more, 25 + more * 11 / 40))
     + List.filled_by(23, more => (81 + 4 * more, 24 + more))
   for size in [(80, 24), (84, 26), (87, 27), (90, 30)] + sizes {
     window.session.resize(size)
-    pixels = window.pixels(palette)
-    for bars in syllables { expect are_seen_as_two(pixels, bars[0], bars[1]) }
+    screen = screen_of(edit window, palette)
+    for index in [2, 3, 5] {
+      bars = bars_in(screen.squares[index])
+      expect are_bars_apart(screen, bars[0], bars[1])
+    }
   }
 }
 
 test "without color, the ㅗ of 회 has its post, or 회사 would read 희사" {
   var window = Window.new(["우리 회사 이야기"])
   window.write_page()
-  pixels = window.pixels(:no_color)
-  strokes = layout.arrange(window.pages[0], :upper).squares[2].strokes()
+  screen = screen_of(edit window, :no_color)
+  strokes = screen.squares[2].strokes()
   [post, _] = strokes.filter(stroke => stroke.letter is :flat(:o)) else panic("ㅗ has two strokes")
-  (x, foot) = pixel_at(pixels, post.path[1])
-  expect pixels[foot - 1][x - 1..=x + 1].any(dark => dark > 0.3)
+  (x, foot) = screen.pixel_at(post.path[1])
+  expect any near in x - 1..=x + 1 { screen.is_dark(near, foot - 1) }
 }
 
 test "without color, the ㅊ of 좇 has its top stroke, or it would read as ㅈ" {
   var window = Window.new(["좇 아 가 는 길 위에 핀 꽃"])
   window.studio().weather = Weather { sun: 2, breeze: 0 }
   window.write_page()
-  pixels = window.pixels(:no_color)
-  strokes = layout.arrange(window.pages[0], :upper).squares[0].strokes()
+  screen = screen_of(edit window, :no_color)
+  strokes = screen.squares[0].strokes()
   top = strokes.first_where(stroke => stroke.letter is :consonant(:chieut)) else panic("no ㅊ")
-  (x, y) = pixel_at(pixels, top.path[0].toward(top.path[1], 0.5))
-  expect pixels[y][x] > 0.3
+  (x, y) = screen.pixel_at(top.path[0].toward(top.path[1], 0.5))
+  expect screen.is_dark(x, y)
 }
 
-// Whether, along a row or a column of pixels, plainly lighter stone lies between two strokes that
-// cross it at `first` and `last`.
-fn is_parted(line: [F64], first: Int, last: Int) -> Bool {
-  any between in first + 1..last {
-    dark = line[between] + 0.3
-    line[first - 1..between].any(one => one > dark)
-      and line[between + 1..min(last + 2, line.size)].any(one => one > dark)
-  }
-}
-
-// Whether a letter's first two uprights are seen as two, for at least half of the way between
+// Whether a letter's first two vertical strokes are parted for at least half of the way between
 // their ends.
-fn are_uprights_apart(pixels: [List<F64>], square: layout.Square, letter: hangul.Letter) -> Bool {
-  uprights = square.strokes().filter(one => one.letter == letter and arrow(one.path) == "↓")
-  (left, top) = pixel_at(pixels, uprights[0].path[0])
-  (right, bottom) = pixel_at(pixels, uprights[1].path[1])
-  rows = pixels[top + 1..bottom]
+fn are_verticals_apart(screen: Screen, square: Square, letter: Letter) -> Bool {
+  verticals = square.strokes().filter(one => one.letter == letter and arrow(one.path) == "↓")
+  (left, top) = screen.pixel_at(verticals[0].path[0])
+  (right, bottom) = screen.pixel_at(verticals[1].path[1])
+  rows = screen.pixels[top + 1..bottom]
   2 * rows.count(row => is_parted(row, left, right)) >= max(rows.size, 1)
 }
 
-// The syllables of the page that's on the screen in which the uprights of ㅔ, or of ㅍ beside an
-// upright vowel, run together.
-fn Window.clotted(edit self, palette: ColorSupport) -> Text {
-  pixels = @pixels(palette)
-  var found = ""
-  for square in layout.arrange(@pages[0], :upper).squares {
-    vowel = square.syllable.medial.upright else continue
-    if (vowel is :e and not are_uprights_apart(pixels, square, :upright(:e)))
-        or (square.syllable.initial is :p
-          and not are_uprights_apart(pixels, square, :consonant(:pieup))) {
-      found.push_char(square.syllable.symbol())
-    }
-  }
-
-  found
+// It looks at the stems of ㅔ, and at the posts of ㅍ beside an upright vowel.
+fn shows_both_verticals(screen: Screen, square: Square) -> Bool {
+  vowel = square.syllable.medial.upright else return true
+  (vowel is not :e or are_verticals_apart(screen, square, :upright(:e)))
+    and (square.syllable.initial is not :p
+      or are_verticals_apart(screen, square, :consonant(:pieup)))
 }
 
-test "on 80 by 24 the uprights of ㅔ in 세 and 네, and of ㅍ in 피, are two" {
+fn expect_both_verticals(edit window: Window) {
+  for palette in [ColorSupport.true_color, :no_color] {
+    expect screen_of(edit window, palette).syllables_failing(shows_both_verticals) == ""
+  }
+}
+
+test "on 80 by 24 the stems of ㅔ in 세 and 네, and the posts of ㅍ in 피, are two" {
   var window = Window.new([
     each("사과는 세 개 참외는 네 개!", "사과는 네 개 참외는 세 개!", "따뜻한 커피 한 잔 더 어때?"),
   ])
   window.write_page()
-  expect window.clotted(each(ColorSupport.true_color, :no_color)) == ""
+  expect_both_verticals(edit window)
 }
 
-test "on 80 by 24 every ㅔ, and every ㅍ beside an upright vowel, has two uprights on a full line" {
+test "on 80 by 24 every ㅔ has two stems, and ㅍ beside an upright vowel two posts, on a full line" {
   set_time_limit(120s)
   (final, mark) = (each(Final.all), each("", "?"))
   syllables = (
@@ -433,13 +453,13 @@ test "on 80 by 24 every ㅔ, and every ㅍ beside an upright vowel, has two upri
     lines = ten.chunks(5).map(five => five[..=spaces].join(" ") + five[spaces + 1..].join(""))
     var window = Window.new([lines.join(" ") + mark])
     window.write_page()
-    for palette in [ColorSupport.true_color, :no_color] { expect window.clotted(palette) == "" }
+    expect_both_verticals(edit window)
   }
 }
 
 type Fewer = Int where 0 <= it <= 9
 
-test "on 80 by 24 ㅔ and ㅍ have two uprights on any page, however the weather changes" (
+test "on 80 by 24 ㅔ has two stems and ㅍ two posts on any page, however the weather changes" (
   drawn: [Syllable; 10],
   is_e: TenBools,
   has_space: TenBools,
@@ -456,25 +476,25 @@ test "on 80 by 24 ㅔ and ㅍ have two uprights on any page, however the weather
 
   var window = Window.new([phrase_of(syllables, has_space, mark)])
   window.write_page_in(ticks => spells.at(ticks))
-  for palette in [ColorSupport.true_color, :no_color] { expect window.clotted(palette) == "" }
+  expect_both_verticals(edit window)
 }
 
-// Whether a final ㄹ shows three bars, for at least half of the way between its ends.
-fn has_three_bars(pixels: [List<F64>], square: layout.Square) -> Bool {
+// Whether the ㄹ of 월 shows three bars, for at least half of the way between its ends. Any other
+// syllable passes.
+fn shows_three_bars(screen: Screen, square: Square) -> Bool {
+  if square.syllable.symbol() != '월' { return true }
   strokes = square.strokes().last_items(3)
-  (left, top) = pixel_at(pixels, strokes[0].path[0])
-  middle = pixel_at(pixels, strokes[1].path[0]).1
-  (right, bottom) = pixel_at(pixels, strokes[2].path[2])
-  columns = List.filled_by(right - left - 1, across => pixels.map(row => row[left + 1 + across]))
+  (left, top) = screen.pixel_at(strokes[0].path[0])
+  middle = screen.pixel_at(strokes[1].path[0]).1
+  (right, bottom) = screen.pixel_at(strokes[2].path[2])
+  columns = List.filled_by(right - left - 1, across => screen.column(left + 1 + across))
   2 * columns.count(column => is_parted(column, top, middle) and is_parted(column, middle, bottom))
     >= columns.size
 }
 
-fn Window.expect_three_bars_in_each_wol(edit self, half: Half = :upper) {
-  squares = layout.arrange(@pages[0], half).squares.filter(one => one.syllable.symbol() == '월')
+fn expect_three_bars_in_each_wol(edit window: Window, half: Half = :upper) {
   for palette in [ColorSupport.true_color, :no_color] {
-    pixels = @pixels(palette)
-    expect squares.all(square => has_three_bars(pixels, square))
+    expect screen_of(edit window, palette, half).syllables_failing(shows_three_bars) == ""
   }
 }
 
@@ -482,7 +502,7 @@ test "on 80 by 24 the ㄹ of 월 has three bars, or it would read as 웜" {
   var window = Window.new([each("월요일은 쉽니다", "월요일은 쉽니다.", "삼월 휴무", "월요일")])
   for half in [Half.upper, :lower] {
     window.write_page()
-    window.expect_three_bars_in_each_wol(half)
+    expect_three_bars_in_each_wol(edit window, half)
   }
 }
 
@@ -504,7 +524,7 @@ test "on 80 by 24 월 has three bars in every place on lines of four syllables a
     if not has_roomy_lines(window.pages[0]) { continue }
     for half in Half.all[..if lower == "" { 2 } else { 1 }] {
       window.write_page()
-      window.expect_three_bars_in_each_wol(half)
+      expect_three_bars_in_each_wol(edit window, half)
     }
   }
 }
@@ -513,7 +533,7 @@ test "on 80 by 24 a large 월 has three bars, though the weather swings between 
   var window = Window.new(["월월월"])
   swings = Spells { first: mildest, later: [fiercest] }
   window.write_page_in(ticks => swings.at(ticks, ticks_a_spell: 19))
-  window.expect_three_bars_in_each_wol()
+  expect_three_bars_in_each_wol(edit window)
 }
 
 type RoomyLine = Int where 0 <= it < roomy_lines.size
@@ -527,24 +547,27 @@ test "on 80 by 24 월 has three bars on such lines, however the weather changes"
   var window = Window.new([with_mark(lines.map(line => roomy_lines[line]).join(" "), mark)])
   if not has_roomy_lines(window.pages[0]) { return }
   window.write_page_in(ticks => spells.at(ticks))
-  window.expect_three_bars_in_each_wol()
+  expect_three_bars_in_each_wol(edit window)
 }
 
-// Whether the pixel at a point, or one within a cell of it, is plainly darker than bare stone.
-fn is_dark_near(pixels: [List<F64>], point: Point) -> Bool {
+// A stroke can still be made out if it's darker than bare stone by more than this.
+const faintly_darker = 0.15
+
+// Whether the pixel at a point, or one within a cell of it, is at least faintly dark.
+fn is_damp_near(screen: Screen, point: Point) -> Bool {
   [(-1.0, -1.0), (1.0, -1.0), (0.0, 0.0), (-1.0, 1.0), (1.0, 1.0)].any(((right, down)) => {
-    (x, y) = pixel_at(pixels, Point { x: point.x + right, y: point.y + down })
-    pixels.get(y) is some(row) and row.get(x) is some(dark) and dark > 0.15
+    (x, y) = screen.pixel_at(Point { x: point.x + right, y: point.y + down })
+    screen.pixels.get(y) is some(row) and row.get(x) is some(dark) and dark > faintly_darker
   })
 }
 
 // Whether a stroke is seen for four fifths of its length. Its very tip may be too fine.
-fn is_seen(pixels: [List<F64>], stroke: Stroke) -> Bool {
+fn is_seen(screen: Screen, stroke: Stroke) -> Bool {
   var seen = 0.0, unseen = 0.0
   for index in 1..stroke.path.size {
     (from, to) = (stroke.path[index - 1], stroke.path[index])
     for part in 0..8 {
-      if is_dark_near(pixels, from.toward(to, (F64(part) + 0.5) / 8.0)) {
+      if is_damp_near(screen, from.toward(to, (F64(part) + 0.5) / 8.0)) {
         seen += from.distance_to(to)
       } else {
         unseen += from.distance_to(to)
@@ -555,17 +578,8 @@ fn is_seen(pixels: [List<F64>], stroke: Stroke) -> Bool {
   seen >= 4.0 * unseen
 }
 
-// The syllables of the page that's on the screen which lack a stroke, or a part of one.
-fn Window.broken(edit self, palette: ColorSupport) -> Text {
-  pixels = @pixels(palette)
-  var found = ""
-  for square in layout.arrange(@pages[0], :upper).squares {
-    if not square.strokes().all(stroke => is_seen(pixels, stroke)) {
-      found.push_char(square.syllable.symbol())
-    }
-  }
-
-  found
+fn shows_every_stroke(screen: Screen, square: Square) -> Bool {
+  square.strokes().all(stroke => is_seen(screen, stroke))
 }
 
 test "every stroke of a whole page is on the screen, in any weather and colors, from 80 by 24 up" (
@@ -582,7 +596,7 @@ test "every stroke of a whole page is on the screen, in any weather and colors, 
   for size in [(80, 24), (100 + more_columns, 30 + more_rows)] {
     window.session.resize(size)
     for palette in [ColorSupport.true_color, :ansi256, :no_color] {
-      expect window.broken(palette) == ""
+      expect screen_of(edit window, palette).syllables_failing(shows_every_stroke) == ""
     }
   }
 }
@@ -592,65 +606,56 @@ test "별 doesn't read as 벌 if the breeze drops with a petal on it" {
   for _ in 0..100 { window.tick() }
   _ = window.after_keys("\x1b[D")
   while window.studio().writing is not none { window.tick() }
-  expect window.blurred(:true_color) == ""
+  expect_both_short_strokes(edit window, (80, 24))
 }
 
-// How many pixels in a row pass the test, starting from the first.
-fn run_length(passes: fn(Int) -> Bool) -> Int {
-  var count = 0
-  while passes(count) { count += 1 }
-  count
-}
-
-// How the ㅓ or ㅔ of a syllable with ㅝ or ㅞ looks, in pixels. `overhang` is how far its uprights
+// How the ㅓ or ㅔ of a syllable with ㅝ or ㅞ looks, in pixels. `overhang` is how far its stems
 // show below the short stroke, and `is_clear` is whether plainly lighter stone lies between that
 // stroke and the final consonant.
 data Eo { thickness: Int, overhang: Int, is_clear: Bool }
 
-fn eo_in(pixels: [List<F64>], square: layout.Square) -> Eo {
+fn eo_in(screen: Screen, square: Square) -> Eo? {
+  if square.syllable.medial is not :weo | :we { return none }
   strokes = square.strokes()
   vowel = strokes.filter(stroke => stroke.letter is :upright(_))
-  (x, y) = pixel_at(pixels, vowel[0].path[0].toward(vowel[0].path[1], 0.5))
-  top = y + 1 - run_length(up => is_dark(pixels, x, y - up))
-  under = y + run_length(down => is_dark(pixels, x, y + down))
+  (x, y) = screen.pixel_at(vowel[0].path[0].toward(vowel[0].path[1], 0.5))
+  top = y + 1 - run_length(up => screen.is_dark(x, y - up))
+  under = y + run_length(down => screen.is_dark(x, y + down))
 
-  // The final consonant doesn't count as part of an upright, so only rows above it do.
+  // The final consonant doesn't count as part of a stem, so only rows above it do.
   after_vowel = (strokes.find_last_where(stroke => stroke.letter is :upright(_)) else 0) + 1
   final_rows =
-    strokes[after_vowel..].flat_map(stroke => stroke.path.map(at => pixel_at(pixels, at).1))
-  final_top = final_rows.min() else pixels.size
-  overhangs = vowel[1..].map(upright => {
-    column = pixel_at(pixels, upright.path[1]).0
+    strokes[after_vowel..].flat_map(stroke => stroke.path.map(at => screen.pixel_at(at).1))
+  final_top = final_rows.min() else screen.pixels.size
+  overhangs = vowel[1..].map(stem => {
+    column = screen.pixel_at(stem.path[1]).0
     run_length(down => {
       row = under + down
       row < final_top
-        and not is_dark(pixels, x, row)
-        and any near in column - 1..=column + 1 { is_dark(pixels, near, row) }
+        and not screen.is_dark(x, row)
+        and any near in column - 1..=column + 1 { screen.is_dark(near, row) }
     })
   })
 
   Eo {
     thickness: under - top,
-    overhang: overhangs.min() else panic("no upright"),
-    is_clear: any row in y + 1..final_top { pixels[row][x] < pixels[y][x] - 0.3 },
+    overhang: overhangs.min() else panic("no stem"),
+    is_clear: any row in y + 1..final_top {
+      screen.pixels[row][x] < screen.pixels[y][x] - plainly_darker
+    },
   }
 }
 
-fn is_dark(pixels: [List<F64>], x: Int, y: Int) -> Bool { y < pixels.size and pixels[y][x] > 0.3 }
+// Whether it's clear of the final consonant, and overhangs at all. A syllable with neither ㅝ nor
+// ㅞ passes this and the next.
+fn shows_overhang(screen: Screen, square: Square) -> Bool {
+  eo = eo_in(screen, square) else return true
+  eo.is_clear and eo.overhang > 0
+}
 
-fn Eo.is_plain(self) -> Bool { @is_clear and @overhang >= @thickness > 0 }
-
-// The syllables with ㅝ or ㅞ, of the page that's on the screen, that don't look right.
-fn Window.misshapen(edit self, palette: ColorSupport, is_right: fn(Eo) -> Bool) -> Text {
-  pixels = @pixels(palette)
-  var found = ""
-  for square in layout.arrange(@pages[0], :upper).squares {
-    if square.syllable.medial is :weo | :we and not is_right(eo_in(pixels, square)) {
-      found.push_char(square.syllable.symbol())
-    }
-  }
-
-  found
+fn shows_plain_overhang(screen: Screen, square: Square) -> Bool {
+  eo = eo_in(screen, square) else return true
+  eo.is_clear and eo.overhang >= eo.thickness > 0
 }
 
 test "the ㅓ of 월 and 원 isn't a corner, and doesn't lie on the final consonant" {
@@ -663,7 +668,7 @@ test "the ㅓ of 월 and 원 isn't a corner, and doesn't lie on the final conson
   )
   var window = Window.new([text], size)
   window.write_page()
-  expect window.misshapen(:true_color, eo => eo.is_plain()) == ""
+  expect screen_of(edit window, :true_color).syllables_failing(shows_plain_overhang) == ""
 }
 
 test "on 160 by 46 every ㅝ and ㅞ is plain, on two lines of three" {
@@ -677,7 +682,7 @@ test "on 160 by 46 every ㅝ and ㅞ is plain, on two lines of three" {
     var window = Window.new([(six + syllables)[..6].join(" ") + mark], (160, 46))
     window.write_page()
     for palette in [ColorSupport.true_color, :no_color] {
-      expect window.misshapen(palette, eo => eo.is_plain()) == ""
+      expect screen_of(edit window, palette).syllables_failing(shows_plain_overhang) == ""
     }
   }
 }
@@ -696,9 +701,10 @@ test "on 160 by 46 ㅝ and ㅞ show on any page in any weather, and are plain on
 
   var window = Window.new([phrase_of(syllables, has_space, mark)], (160, 46))
   window.write_page_in(ticks => spells.at(ticks))
-  expect window.misshapen(:true_color, eo => eo.is_clear and eo.overhang > 0) == ""
+  screen = screen_of(edit window, :true_color)
+  expect screen.syllables_failing(shows_overhang) == ""
   if window.pages[0].lines.all(line => line.sum(word => word.size) <= 3) {
-    expect window.misshapen(:true_color, eo => eo.is_plain()) == ""
+    expect screen.syllables_failing(shows_plain_overhang) == ""
   }
 }
 
@@ -707,17 +713,19 @@ data Blot { width: Int, height: Int, foot: Int }
 
 // The dark shapes to the right of a square, from the top down. Only what lies beyond a column of
 // lighter stone counts, so nothing does if it touches the syllable.
-fn blots_beside(pixels: [List<F64>], square: Rect) -> List<Blot> {
-  (edge, top) = pixel_at(pixels, Point { x: square.right, y: square.top })
-  bottom = pixel_at(pixels, Point { x: square.right, y: square.bottom + 1.0 }).1
-  rows = pixels[top..=min(bottom, pixels.size - 1)]
-  gap = edge + run_length(right => rows.any(row => (row.get(edge + right) else 0.0) > 0.3))
+fn blots_beside(screen: Screen, square: Rect) -> List<Blot> {
+  (edge, top) = screen.pixel_at(Point { x: square.right, y: square.top })
+  bottom = screen.pixel_at(Point { x: square.right, y: square.bottom + 1.0 }).1
+  rows = screen.pixels[top..=min(bottom, screen.pixels.size - 1)]
+  gap = edge
+    + run_length(right => rows.any(row => (row.get(edge + right) else 0.0) > plainly_darker))
   var blots = List<Blot>(), y = top
-  for run in rows.chunks_by(row => row[gap..].any(dark => dark > 0.3)) {
+  for run in rows.chunks_by(row => row[gap..].any(dark => dark > plainly_darker)) {
     y += run.size
-    columns = List.filled_by(run[0].size - gap, right => run.any(row => row[gap + right] > 0.3))
+    columns =
+      List.filled_by(run[0].size - gap, right => run.any(row => row[gap + right] > plainly_darker))
     first = columns.find(true) else continue
-    last = columns.find_last_where(is_marked => is_marked) else first
+    last = columns.find_last_where(is_dark => is_dark) else first
     blots.push(Blot { width: last - first + 1, height: run.size, foot: y - 1 })
   }
 
@@ -725,15 +733,14 @@ fn blots_beside(pixels: [List<F64>], square: Rect) -> List<Blot> {
 }
 
 // What a passerby would take the end of the page for. This doesn't look at the mark's own strokes.
-fn Window.mark_seen(edit self, palette: ColorSupport, half: Half = :upper) -> Text {
-  pixels = @pixels(palette)
-  square = (layout.arrange(@pages[0], half).squares.last() else panic("no squares")).rect
-  top = pixel_at(pixels, Point { x: square.right, y: square.top }).1
+fn mark_on(screen: Screen) -> Text {
+  square = (screen.squares.last() else panic("no squares")).rect
+  top = screen.pixel_at(Point { x: square.right, y: square.top }).1
 
   // This is the row in which a final consonant ends.
-  foot = pixel_at(pixels, square.place(Point { x: 100.0, y: 94.0 })).1
+  foot = screen.pixel_at(square.place(Point { x: 100.0, y: 94.0 })).1
   side = foot - top
-  blots = blots_beside(pixels, square)
+  blots = blots_beside(screen, square)
   dot = blots.last() else return ""
   is_dot = dot.width * dot.height >= 2 and 3 * max(dot.width, dot.height) <= side + 2
   is_at_foot = dot.foot - dot.height <= foot <= dot.foot + 1
@@ -753,7 +760,7 @@ test "on 80 by 24 a mark is seen to the right of its phrase, on either half of t
   for half in [Half.upper, :lower] {
     window.write_page()
     for palette in [ColorSupport.true_color, :ansi256, :no_color] {
-      expect window.mark_seen(palette, half) == mark
+      expect mark_on(screen_of(edit window, palette, half)) == mark
     }
   }
 }
@@ -768,7 +775,7 @@ test "a mark is clear of the widest syllables and can be told, on a line of any 
       window.studio().weather = sun_and_breeze(level)
       window.write_page()
       for palette in [ColorSupport.true_color, :no_color] {
-        expect window.mark_seen(palette) == mark
+        expect mark_on(screen_of(edit window, palette)) == mark
       }
     }
   }
@@ -779,21 +786,21 @@ test "a hook is clear of its syllable under the most crowded line" {
   level = each(0, max_level)
   window.studio().weather = sun_and_breeze(level)
   window.write_page()
-  expect window.mark_seen(each(ColorSupport.true_color, :no_color)) == "?"
+  expect mark_on(screen_of(edit window, each(ColorSupport.true_color, :no_color))) == "?"
 }
 
 test "a dot is more than a speck under a heavy stroke" {
   var window = Window.new(["믯켲 쑤무!"])
   spells = Spells { first: mildest, later: [Weather { sun: 1, breeze: 0 }] }
   window.write_page_in(ticks => spells.at(ticks))
-  expect window.mark_seen(each(ColorSupport.true_color, :ansi256, :no_color)) == "!"
+  expect mark_on(screen_of(edit window, each(ColorSupport.true_color, :ansi256, :no_color))) == "!"
 }
 
 test "a heavy stroke above a light dot isn't a hook" {
   var window = Window.new(["쀐 쵄!"], each((80, 24), (100, 30)))
   spells = Spells { first: Weather { sun: 2, breeze: 0 }, later: [sun_and_breeze(2), mildest] }
   window.write_page_in(ticks => spells.at(ticks))
-  expect window.mark_seen(each(ColorSupport.true_color, :ansi256, :no_color)) == "!"
+  expect mark_on(screen_of(edit window, each(ColorSupport.true_color, :ansi256, :no_color))) == "!"
 }
 
 test "a mark can be told on any page, in any weather and colors, from 80 by 24 up" (
@@ -815,7 +822,7 @@ test "a mark can be told on any page, in any weather and colors, from 80 by 24 u
   ] {
     window.session.resize(size)
     for palette in [ColorSupport.true_color, :ansi256, :no_color] {
-      expect window.mark_seen(palette) == "{mark.symbol}"
+      expect mark_on(screen_of(edit window, palette)) == "{mark.symbol}"
     }
   }
 }
