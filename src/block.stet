@@ -7,10 +7,10 @@ import ./end_mark { EndMark }
 import ./geometry { Point, Rect }
 import ./hangul { Consonant, FlatVowel, Letter, Syllable }
 import ./pixels
-import ./shapes { Shape }
+import ./shapes { Kind, Shape }
 
 // A stroke where it goes on the stone. `radius` is half its width.
-pub data Stroke { letter: Letter, path: List<Point>, radius: F64, is_sweep: Bool }
+pub data Stroke { letter: Letter, kind: Kind, path: List<Point>, radius: F64 }
 
 data PlacedLetter { letter: Letter, room: Rect }
 
@@ -41,7 +41,7 @@ pub fn strokes(syllable: Syllable, square: Rect) -> List<Stroke> {
     for shape in shapes.of_letter(placed.letter, is_beside_vowel) {
       room = room_for(shape, placed, syllable, bands)
       path = shape.path.map(point => square.place(room.place(point)))
-      written.push(Stroke { letter: placed.letter, path, radius, is_sweep: shape.is_sweep })
+      written.push(Stroke { letter: placed.letter, kind: shape.kind, path, radius })
     }
   }
 
@@ -56,9 +56,9 @@ pub fn mark_strokes(mark: EndMark, slot: Rect) -> List<Stroke> {
   room = Rect { left: 24.0, top: 6.0, right: 88.0, bottom: 93.0 }
   shapes.of_letter(:mark(mark), is_beside_vowel: false).map(shape => {
     path = shape.path.map(point => slot.place(room.place(point)))
-    radius = (if shape.is_dot { dot_radius } else { usual_radius }) * slot.height() / 100.0
-    var stroke = Stroke { letter: :mark(mark), path, radius, is_sweep: shape.is_sweep }
-    if shape.is_dot { pixels.fit_dot(edit stroke) }
+    radius = (if shape.kind is :dot { dot_radius } else { usual_radius }) * slot.height() / 100.0
+    var stroke = Stroke { letter: :mark(mark), kind: shape.kind, path, radius }
+    if shape.kind is :dot { pixels.fit_dot(edit stroke) }
     stroke
   })
 }
@@ -68,7 +68,7 @@ fn has_low_bar(syllable: Syllable) -> Bool { syllable.medial is :weo | :we }
 
 // A stroke goes in its letter's room, unless it's a low bar.
 fn room_for(shape: Shape, placed: PlacedLetter, syllable: Syllable, bands: Bands) -> Rect {
-  if has_low_bar(syllable) and placed.letter is :upright(_) and not shape.is_sweep {
+  if has_low_bar(syllable) and placed.letter is :upright(_) and shape.kind is :bar {
     y = bands.flat.top + 0.7 * bands.level
     return Rect { ..placed.room, top: y, bottom: y }
   }

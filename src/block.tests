@@ -60,15 +60,15 @@ test "in every syllable, every stroke stays in the square" {
   }
 }
 
-test "in every syllable, an upright goes on past its short strokes, which clear the final" {
+test "in every syllable, a stem goes on past its short strokes, which clear the final" {
   for syllable in all_syllables() {
     written = strokes(syllable, square)
     last = written.find_last_where(stroke => stroke.letter is :upright(_)) else continue
     vowel = written.filter(stroke => stroke.letter is :upright(_))
-    for short in vowel.filter(stroke => not stroke.is_sweep) {
+    for short in vowel.filter(stroke => arrow(stroke.path) == "→") {
       (top, bottom) = (short.path[0].y - short.radius, short.path[0].y + short.radius)
-      for upright in vowel.filter(stroke => stroke.is_sweep) {
-        expect upright.path[0].y < top and bottom < upright.path[1].y
+      for stem in vowel.filter(stroke => arrow(stroke.path) == "↓") {
+        expect stem.path[0].y < top and bottom < stem.path[1].y
       }
 
       for stroke in written[last + 1..] {

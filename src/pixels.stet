@@ -56,7 +56,7 @@ pub fn fit_dot(edit dot: Stroke) {
 }
 
 // A bar that meets an upright vowel's stem. ㅑ, ㅒ, ㅕ and ㅖ have two, one after the other.
-fn is_short_bar(stroke: Stroke) -> Bool { stroke.letter is :upright(_) and not stroke.is_sweep }
+fn is_short_bar(stroke: Stroke) -> Bool { stroke.letter is :upright(_) and stroke.kind is :bar }
 
 // Leaves about two pixels of stone between the bars, however short the stem is.
 fn keep_apart(edit upper: Stroke, edit lower: Stroke) {
@@ -100,14 +100,14 @@ fn would_join(upper: Bar, lower: Bar) -> Bool {
 
 // The post of a flat vowel is so short that it's lost if it falls between two columns of pixels.
 fn settle_post(edit stroke: Stroke) {
-  if stroke.letter is :flat(_) and stroke.path[0].x == stroke.path[1].x {
+  if stroke.letter is :flat(_) and stroke.kind is :post {
     for edit point in stroke.path { point.x = middle_of_pixel(point.x) }
   }
 }
 
 // A wet stem that falls between two columns of pixels can fill the gap between its short bars.
 fn settle_stems(edit strokes: List<Stroke>) {
-  stems = strokes.filter(stroke => stroke.letter is :upright(_) and stroke.is_sweep)
+  stems = strokes.filter(stroke => stroke.kind is :stem)
   for edit stroke in strokes {
     if stroke.letter is not :upright(_) { continue }
     for edit point in stroke.path {

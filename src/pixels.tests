@@ -1,5 +1,6 @@
 import ./geometry { Rect }
 import ./hangul { Final, Initial, Medial, Syllable }
+import ./helpers { arrow }
 
 // From the smallest square that a page has to the largest, at any height among the pixels.
 fn squares() -> List<Rect> {
@@ -15,8 +16,9 @@ test "two short strokes stay level, in order, on their stem and above the final 
       for final in Final.all {
         strokes = block.strokes(Syllable { initial, medial, final }, square)
         vowel = strokes.filter(stroke => stroke.letter is :upright(_))
-        [upper, lower] = vowel.filter(stroke => not stroke.is_sweep) else panic("not two bars")
-        stem = vowel.first_where(stroke => stroke.is_sweep) else panic("no stem")
+        [upper, lower] =
+          vowel.filter(stroke => arrow(stroke.path) == "→") else panic("not two bars")
+        stem = vowel.first_where(stroke => arrow(stroke.path) == "↓") else panic("no stem")
         (top, bottom) = (upper.path[0].y, lower.path[0].y)
         expect upper.path[1].y == top and lower.path[1].y == bottom and bottom - top >= 6.0
         expect stem.path[0].y - stem.radius < top and bottom < stem.path[1].y + stem.radius
@@ -39,7 +41,8 @@ test "no point of a small syllable moves by more than half a pixel, but for two 
         large = block.strokes(syllable, Rect { left: 0.0, top: 0.0, right: 100.0, bottom: 100.0 })
         expect small.map(stroke => stroke.letter) == large.map(stroke => stroke.letter)
         for index, stroke in small {
-          if medial is :ya | :yae | :yeo | :ye and is_short_bar(stroke) { continue }
+          is_short = stroke.letter is :upright(_) and arrow(stroke.path) == "→"
+          if medial is :ya | :yae | :yeo | :ye and is_short { continue }
           for at, point in stroke.path {
             usual = large[index].path[at]
             is_settled = match stroke.letter {

@@ -6,8 +6,18 @@ import ./end_mark { EndMark }
 import ./geometry { Point }
 import ./hangul { Consonant, FlatVowel, Letter, UprightVowel }
 
-// The brush follows `path` in straight lines. It eases off the stone toward the end of a sweep.
-pub data Shape { path: List<Point>, is_sweep: Bool = false, is_dot: Bool = false }
+// If a stroke `tapers`, the brush eases off the stone toward its end.
+pub table Kind | tapers: Bool {
+  bar          | false  // a level line
+  post         | false  // a vertical line, other than a stem
+  stem         | true   // the long vertical line of an upright vowel
+  bend         | false  // a corner or a curve of even width
+  sweep        | true   // a curve that trails off
+  dot          | false
+}
+
+// The brush follows `path` in straight lines.
+pub data Shape { kind: Kind, path: List<Point> }
 
 // How many strokes schools teach for a letter.
 pub spec fn stroke_count(letter: Letter) -> Int {
@@ -86,18 +96,21 @@ fn of_mark(mark: EndMark) -> List<Shape> {
 
 fn point(at: (Int, Int)) -> Point { Point { x: F64(at.0), y: F64(at.1) } }
 
-fn line(corners: [(Int, Int)]) -> Shape { Shape { path: corners.map(point) } }
+fn line(kind: Kind, corners: [(Int, Int)]) -> Shape { Shape { kind, path: corners.map(point) } }
 
-fn bar(y: Int, left: Int, right: Int) -> Shape { line([(left, y), (right, y)]) }
+fn bar(y: Int, left: Int, right: Int) -> Shape { line(:bar, [(left, y), (right, y)]) }
 
-fn post(x: Int, top: Int, bottom: Int) -> Shape { line([(x, top), (x, bottom)]) }
+fn post(x: Int, top: Int, bottom: Int) -> Shape { line(:post, [(x, top), (x, bottom)]) }
 
-// The long stroke of an upright vowel.
-fn stem(x: Int) -> Shape { Shape { ..post(x, 0, 100), is_sweep: true } }
+fn stem(x: Int) -> Shape { line(:stem, [(x, 0), (x, 100)]) }
 
-fn across_and_down(top: Int, bottom: Int) -> Shape { line([(0, top), (100, top), (100, bottom)]) }
+fn across_and_down(top: Int, bottom: Int) -> Shape {
+  line(:bend, [(0, top), (100, top), (100, bottom)])
+}
 
-fn down_and_across(top: Int, bottom: Int) -> Shape { line([(0, top), (0, bottom), (100, bottom)]) }
+fn down_and_across(top: Int, bottom: Int) -> Shape {
+  line(:bend, [(0, top), (0, bottom), (100, bottom)])
+}
 
 fn hook() -> Shape { sweep([(0, 0), (100, 0)], (92, 72), (0, 104)) }
 
@@ -108,11 +121,11 @@ fn question_hook() -> Shape {
     Point { x: 50.0 - 50.0 * angle.cos(), y: 20.0 - 20.0 * angle.sin() }
   })
 
-  Shape { path: over_the_top + [point((50, 46)), point((50, 58))] }
+  Shape { kind: :bend, path: over_the_top + [point((50, 46)), point((50, 58))] }
 }
 
 // A very short stroke at the foot.
-fn dot(x: Int) -> Shape { Shape { ..post(x, 99, 100), is_dot: true } }
+fn dot(x: Int) -> Shape { line(:dot, [(x, 99), (x, 100)]) }
 
 // The two strokes of ㅈ.
 fn roof_and_legs(top: Int) -> List<Shape> {
@@ -135,7 +148,7 @@ fn sweep(corners: [(Int, Int)], pull: (Int, Int), end: (Int, Int)) -> Shape {
     start.toward(point(pull), along).toward(point(pull).toward(point(end), along), along)
   })
 
-  Shape { path: corners.map(point) + curve, is_sweep: true }
+  Shape { kind: :sweep, path: corners.map(point) + curve }
 }
 
 // Starts at the top and goes counterclockwise.
@@ -146,5 +159,5 @@ fn ring(top: Int, bottom: Int) -> Shape {
     Point { x: 50.0 - 48.0 * angle.sin(), y: F64(top) + radius * (1.0 - angle.cos()) }
   })
 
-  Shape { path }
+  Shape { kind: :bend, path }
 }

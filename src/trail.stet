@@ -66,9 +66,9 @@ fn tip_at(stroke: Stroke, time: F64, spread: F64) -> Tip {
   along = time * (first_step + step) / (first_step + last_step)
   total = length(stroke.path)
 
-  // The tip splays as it lands, and narrows as a sweep leaves the stone.
+  // The tip splays as it lands, and narrows as a tapering stroke leaves the stone.
   splay = 1.0 + 0.2 * max(1.0 - along * total / (2.5 * stroke.radius), 0.0)
-  taper = if stroke.is_sweep { 1.0 - 0.55 * along.powi(4) } else { 1.0 }
+  taper = if stroke.kind.tapers { 1.0 - 0.55 * along.powi(4) } else { 1.0 }
   Tip {
     center: point_at(stroke.path, along * total),
     radius: stroke.radius * spread * splay * taper,

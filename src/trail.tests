@@ -1,9 +1,11 @@
+import ./shapes
+
 const whole_stone = Patch { left: 0, top: 0, right: 159, bottom: 87 }
 
 // A bar along the middle of row 20, from column 10 to column 50.
-fn bar(is_sweep: Bool = false) -> Stroke {
+fn bar(kind: shapes.Kind = :bar) -> Stroke {
   path: List<Point> = [Point { x: 10.5, y: 20.5 }, Point { x: 50.5, y: 20.5 }]
-  Stroke { letter: :flat(:eu), path, radius: 3.0, is_sweep }
+  Stroke { letter: :flat(:eu), kind, path, radius: 3.0 }
 }
 
 fn dabs_of(stroke: Stroke, spread: F64 = 1.0, patch: Patch = whole_stone) -> List<Dab> {
@@ -32,7 +34,7 @@ test "the slow start of a stroke is wetter than its quick end" {
 }
 
 test "a sweep narrows, and a spread brush is wider" {
-  expect width_at(dabs_of(bar(is_sweep: true)), 49) < width_at(dabs_of(bar()), 49)
+  expect width_at(dabs_of(bar(:sweep)), 49) < width_at(dabs_of(bar()), 49)
   expect width_at(dabs_of(bar(), spread: 1.3), 30) > width_at(dabs_of(bar()), 30)
 }
 

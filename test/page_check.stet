@@ -116,7 +116,7 @@ fn check_spot(spot: Spot, syllables: [Syllable]) -> List<Length> {
     if pacing.rush_ticks(lengths) > pacing.rush_ticks(slowest) { slowest = lengths }
     for stroke in strokes {
       // Most strokes are shared by many syllables.
-      var key: List<u64> = [stroke.radius.bits(), if stroke.is_sweep { 1 } else { 0 }]
+      var key: List<u64> = [stroke.radius.bits(), if stroke.kind.tapers { 1 } else { 0 }]
       for point in stroke.path { key.extend([point.x.bits(), point.y.bits()]) }
       if checked.add(key) and fault_in(stroke, spot) is some(fault) {
         fail error.other("{stroke.letter.symbol()} in {syllable.symbol()} {fault}, at {spot}")
