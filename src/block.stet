@@ -9,8 +9,11 @@ import ./hangul { Consonant, FlatVowel, Letter, Syllable }
 import ./pixels
 import ./shapes { Kind, Shape }
 
+// What a letter is to its syllable. The same consonant can be both its initial and its final.
+pub type Role = initial | flat_vowel | upright_vowel | final | mark
+
 // A stroke where it goes on the stone. `radius` is half its width.
-pub data Stroke { letter: Letter, kind: Kind, path: List<Point>, radius: F64 }
+pub data Stroke { letter: Letter, role: Role, kind: Kind, path: List<Point>, radius: F64 }
 
 data PlacedLetter { letter: Letter, room: Rect }
 
@@ -36,12 +39,13 @@ pub fn strokes(syllable: Syllable, square: Rect) -> List<Stroke> {
   for index, placed in fit(syllable, bands) {
     invariant written.map(stroke => stroke.letter) == stroke_by_stroke(syllable.letters()[..index])
 
-    is_beside_vowel = index < syllable.initial.letters.size and syllable.medial.flat is none
+    role = role_of(placed.letter, is_in_initial: index < syllable.initial.letters.size)
+    is_beside_vowel = role is :initial and syllable.medial.flat is none
     radius = radius_for(placed, bands.level) * square.width() / 100.0
     for shape in shapes.of_letter(placed.letter, is_beside_vowel) {
       room = room_for(shape, placed, syllable, bands)
       path = shape.path.map(point => square.place(room.place(point)))
-      written.push(Stroke { letter: placed.letter, kind: shape.kind, path, radius })
+      written.push(Stroke { letter: placed.letter, role, kind: shape.kind, path, radius })
     }
   }
 
@@ -57,14 +61,22 @@ pub fn mark_strokes(mark: EndMark, slot: Rect) -> List<Stroke> {
   shapes.of_letter(:mark(mark), is_beside_vowel: false).map(shape => {
     path = shape.path.map(point => slot.place(room.place(point)))
     radius = (if shape.kind is :dot { dot_radius } else { usual_radius }) * slot.height() / 100.0
-    var stroke = Stroke { letter: :mark(mark), kind: shape.kind, path, radius }
+    var stroke = Stroke { letter: :mark(mark), role: :mark, kind: shape.kind, path, radius }
     if shape.kind is :dot { pixels.fit_dot(edit stroke) }
     stroke
   })
 }
 
+table role_of(letter: Letter, is_in_initial: Bool) -> Role {
+  :consonant(_) | true  => :initial
+  :consonant(_) | false => :final
+  :flat(_)      | _     => :flat_vowel
+  :upright(_)   | _     => :upright_vowel
+  :mark(_)      | _     => :mark
+}
+
 // In ㅝ and ㅞ, the short bar drops below the bar of ㅜ.
-fn has_low_bar(syllable: Syllable) -> Bool { syllable.medial is :weo | :we }
+pub fn has_low_bar(syllable: Syllable) -> Bool { syllable.medial is :weo | :we }
 
 // A stroke goes in its letter's room, unless it's a low bar.
 fn room_for(shape: Shape, placed: PlacedLetter, syllable: Syllable, bands: Bands) -> Rect {

@@ -5,7 +5,7 @@ const whole_stone = Patch { left: 0, top: 0, right: 159, bottom: 87 }
 // A bar along the middle of row 20, from column 10 to column 50.
 fn bar(kind: shapes.Kind = :bar) -> Stroke {
   path: List<Point> = [Point { x: 10.5, y: 20.5 }, Point { x: 50.5, y: 20.5 }]
-  Stroke { letter: :flat(:eu), kind, path, radius: 3.0 }
+  Stroke { letter: :flat(:eu), role: :flat_vowel, kind, path, radius: 3.0 }
 }
 
 fn dabs_of(stroke: Stroke, spread: F64 = 1.0, patch: Patch = whole_stone) -> List<Dab> {

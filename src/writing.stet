@@ -12,7 +12,8 @@ import ./weather { Level, Weather, fiercest_rate }
 const capacity_per_cell = 40_000.0
 
 // A stroke's rim doesn't shrink with its syllable, so smaller syllables than this share its brush.
-const least_side = 27.0
+// It needn't match any size in pixels.stet. test/page_check.stet shows whether it's large enough.
+const least_brush_side = 27.0
 
 // What the brush has decided about a stroke. It dips, if it has to, then moves there, then draws.
 pub data Plan { touch: Touch, steps: List<List<Dab>>, dip_ticks: Size, lift_ticks: Size }
@@ -122,7 +123,7 @@ pub fn Writing.new(page: Layout, sky: Weather) -> Writing {
     panic("a page has at least one stroke, and few enough to rush through")
   }
 
-  side = max(page.squares[0].rect.width(), least_side)
+  side = max(page.squares[0].rect.width(), least_brush_side)
   capacity = (capacity_per_cell * side.powi(2)).to_int()
   brush = Brush.new(capacity else panic("a layout is finite"))
   touch = pacing.choose(lengths, reserve, sky.rate())
