@@ -1,5 +1,6 @@
 // Tells the time in Korean words. Hours take the native numbers, and minutes the Sino-Korean ones.
 import time { TimeOfDay }
+import ./breaking { Line, Passage }
 import ./phrase { Page }
 
 // From twelve o'clock on.
@@ -17,9 +18,9 @@ pub fn page(now: TimeOfDay) -> Page {
     else => "{tens[now.minute / 10]}{units[now.minute % 10]} 분"
   }
 
-  Page { lines: [line("{hours[now.hour % 12]} 시"), line(minutes)] }
+  Page { passage: Passage { lines: [line("{hours[now.hour % 12]} 시"), line(minutes)] } }
 }
 
-fn line(text: Str) -> phrase.Line {
+fn line(text: Str) -> Line {
   phrase.read_words(text) catch _ { panic("the time is told in syllables") }
 }

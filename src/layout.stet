@@ -1,9 +1,10 @@
 // Sets a page out on the stone, as large as it will go.
 import ./block { Stroke }
+import ./breaking { space_width, syllable_width, syllables_of, words_in }
 import ./end_mark { EndMark }
 import ./geometry { Rect }
 import ./hangul { Syllable }
-import ./phrase { Page, space_width, syllable_width, syllables_of, words_in }
+import ./phrase { Page }
 import ./stone { Patch }
 
 // Which half of the stone a page takes, if it only needs half.
@@ -34,14 +35,15 @@ spec fn syllables_in(squares: [Square]) -> [Syllable] { squares.map(square => sq
 
 pub fn arrange(page: Page, half: Half) -> Layout {
   // Each of the page's syllables gets one square, in order.
-  claim syllables_in(result.squares) == syllables_of(words_in(page.lines))
+  claim syllables_in(result.squares) == syllables_of(words_in(page.passage.lines))
 
   claim result.slot?.mark == page.mark
 
   (stone_width, stone_height) = (F64(stone.width), F64(stone.height))
+  lines = page.passage.lines
   widths = line_widths(page)
   widest = widths.max() else panic("a page has a line")
-  line_count = F64(page.lines.size)
+  line_count = F64(lines.size)
   pitch = min(max_pitch, min(stone_width / in_syllables(widest), stone_height / line_count))
   line_pitch = max(pitch, min_line_pitch)
   height = line_pitch * line_count
@@ -53,15 +55,15 @@ pub fn arrange(page: Page, half: Half) -> Layout {
 
   top = middle - height / 2.0
   var squares = List<Square>()
-  for row, line in page.lines {
+  for row, line in lines {
     line_top = top + line_pitch * F64(row) + (line_pitch - pitch) / 2.0
     var left = (stone_width - pitch * in_syllables(widths[row])) / 2.0
     for place, word in line {
-      invariant syllables_in(squares) == syllables_of(words_in(page.lines[..row]) + line[..place])
+      invariant syllables_in(squares) == syllables_of(words_in(lines[..row]) + line[..place])
 
       for index, syllable in word {
         invariant syllables_in(squares)
-          == syllables_of(words_in(page.lines[..row]) + line[..place]) + word[..index]
+          == syllables_of(words_in(lines[..row]) + line[..place]) + word[..index]
 
         squares.push(Square { syllable, rect: square_at(left, line_top, pitch) })
         left += pitch
@@ -78,7 +80,7 @@ pub fn arrange(page: Page, half: Half) -> Layout {
 }
 
 fn line_widths(page: Page) -> List<Int> {
-  var widths = page.lines.map(line => phrase.width(line))
+  var widths = page.passage.lines.map(line => breaking.width(line))
   if page.mark is not none { widths[widths.size - 1] += mark_width }
   widths
 }

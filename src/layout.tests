@@ -22,7 +22,7 @@ test "syllables are square, in reading order and in the patch" (
   for page in phrase.pages(with_mark(text, mark)) {
     Layout { patch, squares, .. } = arrange(page, half)
     expect squares.map(square => square.syllable) == page.syllables()
-    is_crowded = page.lines.any(line => line.size > 2 and line.sum(word => word.size) == 5)
+    is_crowded = page.passage.lines.any(line => line.size > 2 and line.sum(word => word.size) == 5)
     least_side = match (is_crowded, page.mark) {
       (false, none) => 27.0
       (true, none) => 23.0

@@ -1,8 +1,9 @@
+import ./breaking { width }
 import ./helpers { typed }
 
 // Shows a break between lines as /, and one between pages as |.
 fn broken(text: Str) -> Text {
-  pages(text).map(page => page.lines.map(line => line_text(line)).join("/")).join("|")
+  pages(text).map(page => page.passage.lines.map(line => line_text(line)).join("/")).join("|")
 }
 
 test broken {
@@ -97,7 +98,7 @@ fn spacings(count: Size) -> List<Text> {
   })
 }
 
-fn words_of(page: Page) -> List<Word> { page.lines.flat_map(line => line) }
+fn words_of(page: Page) -> List<Word> { page.passage.lines.flat_map(line => line) }
 
 // Whether some space leaves five syllables at most on each side.
 fn fits_two_lines(words: [Word]) -> Bool {
@@ -123,7 +124,7 @@ test "however a phrase is spaced, each part takes as many words as two lines hol
     expect parts.map(page => page.text()).join("").replace(" ", "") == text.replace(" ", "")
     if fits_two_lines(read_words(text)) { expect parts.size == 1 }
     for index, page in parts {
-      expect page.lines.all(line => line.sum(word => word.size) <= 5)
+      expect page.passage.lines.all(line => line.sum(word => word.size) <= 5)
       if parts.get(index + 1) is some(next) {
         expect not fits_two_lines(words_of(page) + opening_of(next, read_words(text)))
       }
@@ -148,8 +149,8 @@ test "however a phrase is spaced, its captions have those spaces and no others" 
 test "however a phrase is spaced, its lines break where they can be largest" {
   for page in spacings(each(1..=10)).flat_map(text => pages(text)) {
     (words, count) = (words_of(page), page.syllables().size)
-    expect (page.lines.size == 1) == (count < 5 or (count == 5 and words.size <= 2))
-    [first, second] = page.lines else continue
+    expect (page.passage.lines.size == 1) == (count < 5 or (count == 5 and words.size <= 2))
+    [first, second] = page.passage.lines else continue
     chosen = max(width(first), width(second))
     for cut in 1..words.size {
       other = max(width(words[..cut]), width(words[cut..]))

@@ -5,12 +5,13 @@
 import cores
 import error
 import /src/block { Stroke }
+import /src/breaking { Line, Passage }
 import /src/end_mark { EndMark }
 import /src/geometry { Point, Rect }
 import /src/hangul { Final, Initial, Medial, Syllable }
 import /src/layout { Half, Layout }
 import /src/pacing { rush }
-import /src/phrase { Line, Page }
+import /src/phrase { Page }
 import /src/stone { Patch }
 import /src/trail { Length, Dab }
 import /src/weather { Weather }
@@ -35,10 +36,10 @@ fn all_lines() -> List<Line> {
 // A layout depends only on the number of syllables in each word, and on whether there's a mark.
 fn all_layouts(mark: EndMark?) -> List<Layout> {
   lines = all_lines()
-  pages = lines.map(only => Page { lines: [only] })
-    + lines.flat_map(first => lines.map(second => Page { lines: [first, second] }))
-  pages.flat_map(
-    page => Half.all.map(half => layout.arrange(Page { lines: copy page.lines, mark }, half))
+  passages = lines.map(only => Passage { lines: [only] })
+    + lines.flat_map(first => lines.map(second => Passage { lines: [first, second] }))
+  passages.flat_map(
+    passage => Half.all.map(half => layout.arrange(Page { passage: copy passage, mark }, half))
   )
 }
 

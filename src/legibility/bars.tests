@@ -80,7 +80,7 @@ const roomy_lines = [
 ]
 
 fn has_roomy_lines(page: Page) -> Bool {
-  page.lines.all(line => line.size <= 2 and line.sum(word => word.size) <= 4)
+  page.passage.lines.all(line => line.size <= 2 and line.sum(word => word.size) <= 4)
 }
 
 test "on 80 by 24 월 has three bars in every place on lines of four syllables and a space" {

@@ -101,7 +101,7 @@ test "on 160 by 46 ㅝ and ㅞ show on any page in any weather, and are plain on
   window.write_page_in(ticks => spells.at(ticks))
   screen = screen_of(edit window, :true_color)
   expect screen.syllables_failing(shows_overhang) == ""
-  if window.pages[0].lines.all(line => line.sum(word => word.size) <= 3) {
+  if window.pages[0].passage.lines.all(line => line.sum(word => word.size) <= 3) {
     expect screen.syllables_failing(shows_plain_overhang) == ""
   }
 }
