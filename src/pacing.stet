@@ -2,9 +2,10 @@
 //
 // The brush keeps count of its *reserve*: how much the thinnest stroke so far can still lose and
 // stay legible. It suits itself to the weather of the moment, but always keeps enough in reserve to
-// rush through the rest if the weather should turn as fierce as it can.
+// rush through the rest if the weather should turn as fierce as it can. It also hurries when
+// it's *urged*, by someone who turns up the sun.
 import ./trail { Length }
-import ./weather { Level, Rate, Weather, fiercest_rate }
+import ./weather { Level, Rate, Weather, fiercest_rate, usual_sun }
 
 // From the slowest to the fastest. `speed` is in steps a tick, and `lift_ticks` is how long it
 // takes to get to the next stroke.
@@ -83,12 +84,29 @@ fn Pace.safe_reserve(self, lengths: [Length]) -> Int {
   fiercest_rate * (@most_ticks(lengths[0]) + rush_ticks(lengths[1..]))
 }
 
-// A passerby who turns up the sun sees the brush hurry, even if it has water enough to go slowly.
-// `lowest_sun` is the lowest that it has been during the page.
-pub fn is_urged_by(sun: Level, lowest_sun: Level) -> Bool { sun > max(lowest_sun, Weather {}.sun) }
+// What the brush keeps count of while it writes a page.
+pub data Pacer {
+  // How much more the thinnest stroke can lose and stay legible.
+  reserve: Int,
+  // The lowest that the sun has been since the page began.
+  lowest_sun: Level,
+}
 
-// Chooses the touch for the first of the strokes that are left.
-pub fn choose(lengths: [Length], reserve: Int, rate: Rate, is_urged: Bool = false) -> Touch {
+pub fn Pacer.new(sky: Weather) -> Pacer { Pacer { reserve: rush.reserve(), lowest_sun: sky.sun } }
+
+// Chooses the touch for the first of the strokes that are left, which may then be the thinnest.
+pub fn Pacer.next_touch(edit self, lengths: [Length], sky: Weather) -> Touch {
+  touch = choose(lengths, @reserve, sky.rate(), @is_urged_by(sky.sun))
+  @reserve = min(@reserve, touch.reserve())
+  touch
+}
+
+// A passerby who turns up the sun sees the brush hurry, even if it has water enough to go slowly.
+// Turning it back up to the usual level doesn't count, since the brush takes its time in that sun.
+fn Pacer.is_urged_by(self, sun: Level) -> Bool { sun > @lowest_sun and sun > usual_sun }
+
+// Takes the slowest pace that will do for the first of these strokes, and its lightest touch.
+fn choose(lengths: [Length], reserve: Int, rate: Rate, is_urged: Bool) -> Touch {
   require not lengths.is_empty()
 
   claim if is_urged { result.pace is not :slow }

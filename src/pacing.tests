@@ -3,7 +3,11 @@ const fair = 108
 
 fn strokes(count: Size) -> List<Length> { List.filled(count, 20) }
 
-fn first_touch(count: Size, rate: Rate) -> Touch { choose(strokes(count), rush.reserve(), rate) }
+fn unurged_touch(count: Size, reserve: Int, rate: Rate) -> Touch {
+  choose(strokes(count), reserve, rate, is_urged: false)
+}
+
+fn first_touch(count: Size, rate: Rate) -> Touch { unurged_touch(count, rush.reserve(), rate) }
 
 test "a slower or heavier stroke leaves more water" (pressure: Pressure) {
   for index in 1..Pace.all.size {
@@ -26,10 +30,10 @@ test "it writes more heavily in drier weather, and when more is left to write" {
 }
 
 test "it hurries when what it has written is running dry" {
-  expect choose(strokes(20), 60_000, fair).pace == :slow
-  expect choose(strokes(20), 45_000, fair).pace == :steady
-  expect choose(strokes(20), 40_000, fair).pace == :brisk
-  expect choose(strokes(20), 30_000, fiercest_rate).pace == :rushing
+  expect unurged_touch(20, 60_000, fair).pace == :slow
+  expect unurged_touch(20, 45_000, fair).pace == :steady
+  expect unurged_touch(20, 40_000, fair).pace == :brisk
+  expect unurged_touch(20, 30_000, fiercest_rate).pace == :rushing
 }
 
 test "even in mild weather, it writes heavily enough to survive a change" {

@@ -11,7 +11,10 @@ pub type Level = Int where 0 <= it <= max_level
 pub type Rate = Int where 48 <= it <= fiercest_rate
 pub const fiercest_rate = 200
 
-pub data Weather { sun: Level = 2, breeze: Level = 1 }
+// The sun of an ordinary day, which the program starts in.
+pub const usual_sun = 2
+
+pub data Weather { sun: Level = usual_sun, breeze: Level = 1 }
 
 // The most that a cell's film can lose in a tick.
 pub fn Weather.rate(self) -> Rate { 48 + 22 * @sun + @breeze_rate() }

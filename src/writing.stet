@@ -2,10 +2,10 @@
 import ./block { Stroke }
 import ./brush { Brush }
 import ./layout { Layout }
-import ./pacing { Touch }
+import ./pacing { Pacer, Touch }
 import ./stone { Column, Patch, Row, Stone }
-import ./trail { Length, Dab }
-import ./weather { Level, Weather, fiercest_rate }
+import ./trail { Dab, Length }
+import ./weather { Weather, fiercest_rate }
 
 // Larger characters get a larger brush. It holds this many drops for each cell of a syllable,
 // which is enough for the longest stroke at its wettest.
@@ -27,12 +27,9 @@ pub type Writing {
   pub readonly step: Size = 0,
   // It's none once the page is whole.
   pub readonly plan: Plan?,
-  // The lowest that the sun has been since the page began.
-  lowest_sun: Level,
   // The number of steps in each stroke.
   lengths: List<Length>,
-  // How much more the thinnest stroke can lose and stay legible.
-  reserve: Int,
+  pacer: Pacer,
   // The plans of the strokes that are done.
   drawn: ProofOnly<List<Plan>> = proof_only([]),
 }
@@ -64,10 +61,10 @@ pub type Writing {
   }
 
   // The reserve never runs out, and is enough to finish in any weather.
-  claim 0 <= @reserve <= pacing.rush.reserve()
-  claim if @plan is some(plan) { @reserve <= plan.touch.reserve() }
+  claim 0 <= @pacer.reserve <= pacing.rush.reserve()
+  claim if @plan is some(plan) { @pacer.reserve <= plan.touch.reserve() }
   claim if @plan is some(plan) {
-    @reserve
+    @pacer.reserve
       >= fiercest_rate * (ticks_left(plan, @step) + pacing.time_to_rush(@lengths[@finished + 1..]))
   }
 
@@ -91,7 +88,7 @@ spec fn is_as_deep(stone: Stone, steps: [List<Dab>], depth: Int) -> Bool {
 // Whether all that has been written would still be legible after losing the reserve, less what has
 // been `lost` since the brush last counted.
 pub spec fn Writing.agrees_with(self, stone: Stone, lost: Int) -> Bool {
-  depth = pacing.legible_depth + @reserve - lost
+  depth = pacing.legible_depth + @pacer.reserve - lost
   (every plan in @drawn { is_as_deep(stone, plan.steps, depth) })
     and (if @plan is some(plan) { is_as_deep(stone, plan.steps[..@step], depth) })
 }
@@ -113,30 +110,34 @@ pub spec fn Writing.is_start_of(self, page: Layout) -> Bool {
 }
 
 pub fn Writing.new(page: Layout, sky: Weather) -> Writing {
-  claim result.is_start_of(page) and result.lowest_sun == sky.sun
+  claim result.is_start_of(page) and result.pacer.lowest_sun == sky.sun
   claim every stone: Stone { result.agrees_with(stone, 0) }
 
   strokes = page.strokes()
   lengths = strokes.map(stroke => trail.step_count(stroke))
-  reserve = pacing.rush.reserve()
-  if lengths.is_empty() or not pacing.can_finish(lengths, reserve) {
+  var pacer = Pacer.new(sky)
+  if lengths.is_empty() or not pacing.can_finish(lengths, pacer.reserve) {
     panic("a page has at least one stroke, and few enough to rush through")
   }
 
   side = max(page.squares[0].rect.width(), least_brush_side)
   capacity = (capacity_per_cell * side.powi(2)).to_int()
   brush = Brush.new(capacity else panic("a layout is finite"))
-  touch = pacing.choose(lengths, reserve, sky.rate())
-  plan = plan_stroke(strokes[0], lengths[0], touch, page.patch, brush)
-  Writing {
-    patch: page.patch,
-    strokes,
-    brush,
-    plan,
-    lowest_sun: sky.sun,
-    lengths,
-    reserve: min(reserve, touch.reserve()),
-  }
+  plan = plan_next(edit pacer, strokes, lengths, sky, page.patch, brush)
+  prove pacing.time_to_rush(lengths[1..]) >= 0  // Without this, the proof takes half a minute.
+  Writing { patch: page.patch, strokes, brush, plan, lengths, pacer }
+}
+
+// Plans the first of the strokes that are left.
+fn plan_next(
+  edit pacer: Pacer,
+  strokes: [Stroke],
+  lengths: [Length],
+  sky: Weather,
+  patch: Patch,
+  brush: Brush,
+) -> Plan {
+  plan_stroke(strokes[0], lengths[0], pacer.next_touch(lengths, sky), patch, brush)
 }
 
 // The brush dips first if it hasn't enough for the whole stroke.
@@ -195,16 +196,16 @@ pub fn Writing.tick(edit self, edit stone: Stone, sky: Weather) {
   }
 
   // While the sun is above 2, and higher than earlier in the page, no new stroke is a slow one.
-  claim @lowest_sun == min(old @lowest_sun, sky.sun)
-  claim if sky.sun > 2 and sky.sun > old @lowest_sun and @finished > old @finished {
+  claim @pacer.lowest_sun == min(old @pacer.lowest_sun, sky.sun)
+  claim if sky.sun > 2 and sky.sun > old @pacer.lowest_sun and @finished > old @finished {
     if @plan is some(plan) { plan.touch.pace is not :slow }
   }
 
   claim identical(@strokes, old @strokes) and @patch == old @patch
 
-  @lowest_sun = min(@lowest_sun, sky.sun)
+  @pacer.lowest_sun = min(@pacer.lowest_sun, sky.sun)
   edit plan = @plan else return
-  @reserve -= sky.rate()
+  @pacer.reserve -= sky.rate()
   if plan.dip_ticks > 0 {
     plan.dip_ticks -= 1
     @brush.soak(plan.dip_ticks)
@@ -224,10 +225,8 @@ pub fn Writing.tick(edit self, edit stone: Stone, sky: Weather) {
   @drawn = proof_only(@drawn + [plan])
   (@finished, @step, @plan) = (@finished + 1, 0, none)
   if @finished < @lengths.size {
-    is_urged = pacing.is_urged_by(sky.sun, @lowest_sun)
-    touch = pacing.choose(@lengths[@finished..], @reserve, sky.rate(), is_urged)
-    @reserve = min(@reserve, touch.reserve())
-    @plan = plan_stroke(@strokes[@finished], @lengths[@finished], touch, @patch, @brush)
+    @plan =
+      plan_next(edit @pacer, @strokes[@finished..], @lengths[@finished..], sky, @patch, @brush)
   }
 }
 

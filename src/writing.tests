@@ -7,7 +7,7 @@ import ./helpers {
   Spells, TenBools, UpToTen, all_syllables, fiercest, is_legible, layout_of, mildest, phrase_of,
 }
 import ./phrase
-import ./weather { Weather }
+import ./weather { Level, Weather }
 
 // What happened while a page was written.
 data Outcome { stone: Stone, ticks: Int, dips: Int, touches: List<Touch> }

@@ -13,7 +13,7 @@ import /src/layout { Half, Layout }
 import /src/pacing { rush }
 import /src/phrase { Page }
 import /src/stone { Patch }
-import /src/trail { Length, Dab }
+import /src/trail { Dab, Length }
 import /src/weather { Weather }
 import /src/writing { Writing }
 
