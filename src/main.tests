@@ -145,6 +145,13 @@ test "--at prints what's due, and needs no terminal" {
   expect_printed_at("2027-01-09 15:05", printed)
 }
 
+const example: [u8] = embed "../examples/window.txt"
+
+test "the example in README.md prints what's shown there" {
+  give_notices(example)
+  expect_printed_at("2027-01-09 10:00", "2 열 시 정각\n3 어서 오세요!\n7 여러분 / 안녕하십니까\n")
+}
+
 test "--at refuses a bad moment or a bad file" {
   (text, moment, message) =
     each(("물", "2027-02-29 10:00", "--at takes"), ("물\nopen", "2027-01-09 10:00", "line 2 "))
