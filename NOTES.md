@@ -28,7 +28,7 @@ A *page* is what the brush writes at one go: the time, a phrase, or one part of 
 9. Once a page is whole, these can be seen, with plainly lighter stone between their strokes:
    - From 80 columns by 24 rows up, the two short strokes of ㅕ and of ㅑ, also above a final
      consonant, and which of the three marks it has.
-   - At 80 by 24, on any line, the two stems of ㅔ after a single consonant, and the two posts of ㅍ
+   - At 80 by 24, on any line, the two vertical strokes of ㅔ after a single consonant, and of ㅍ
      beside an upright vowel.
    - At 80 by 24, the three bars of the ㄹ of 월, wherever no line of the page has more than four
      syllables or more than one space.
@@ -76,7 +76,8 @@ A *page* is what the brush writes at one go: the time, a phrase, or one part of 
   day may be named twice.
 - Any change to the file's lines starts the turns again, even one to a comment. A byte order mark or
   other line ends aren't a change, and nor is mending the file back to the text that's in force.
-- A file that never rests still counts in five seconds.
+- A change counts once the file has stayed the same for a second, so that a save that's under way
+  isn't taken for an empty or a missing file. A file that never rests still counts in five seconds.
 - At the start, a file that doesn't answer in five seconds can't be read. A pipe is read only at the
   start, and after that counts as a file that can't be read.
 - The warning about the file stands before the keys on the last line, so the stone keeps its size.
