@@ -71,8 +71,9 @@ pub fn passages(words: [Word]) -> List<Passage> {
   // A word of up to ten syllables is all in one passage, wherever it stands.
   claim keep_words_whole(result, words)
 
-  filled = filled_passages(words)
-  made = filled.map(passage => balanced(passage))
+  var made = filled_passages(words)
+  spec filled = made
+  for edit passage in made { balance(edit passage) }
   prove every end in 0..=made.size { syllables_on(made[..end]) == syllables_on(filled[..end]) }
   made
 }
@@ -172,18 +173,18 @@ fn pieces(word: Word) -> List<Word> {
 // Puts the break between two lines where the wider is narrowest, so that they can be larger. That
 // never overfills one, since any line that fits is narrower than six syllables and a space. For the
 // same reason, it never moves a break that's in a word.
-fn balanced(passage: Passage) -> Passage {
-  claim words_in(result.lines) == words_in(passage.lines)
+fn balance(edit passage: Passage) {
+  claim words_in(passage.lines) == words_in(old passage.lines)
+
+  if passage.lines is [only] and width(only) <= max_lone_line_width { return }
 
   words = passage.lines.flat_map(line => line)
-  if width(words) <= max_lone_line_width { return Passage { lines: [words] } }
-
   var best = passage.lines[0].size
   for cut in reverse 1..passage.lines[0].size {
     if widest(words, cut) < widest(words, best) { best = cut }
   }
 
-  Passage { ..passage, lines: [copy words[..best], copy words[best..]] }
+  passage.lines = [copy words[..best], copy words[best..]]
 }
 
 fn widest(words: [Word], cut: Size) -> Int { max(width(words[..cut]), width(words[cut..])) }

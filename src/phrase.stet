@@ -74,8 +74,10 @@ pub fn pages(text: Str) -> List<Page> {
   }
 
   (words, mark) = end_mark.split_off(text)
+  passages = breaking.passages(read_words(words))
   var made = List<Page>()
-  for passage in take breaking.passages(read_words(words)) { made.push(Page { passage }) }
+  made.reserve_exact(passages.size)  // A file can have thousands of phrases of one page each.
+  for passage in take passages { made.push(Page { passage }) }
   made[made.size - 1].mark = mark
   made
 }
